@@ -1,0 +1,14 @@
+# Notes
+
+## Open questions
+- **How wide is a tag?** SPEC.md doesn't say. A tag is any 64-bit number and a runner's number is any 32-bit one, so five entries fill a cache line. A reader that reports 96-bit codes has to pass the 64 bits that tell its tags apart. Storing all 96 would leave room for three entries in a bucket.
+- **Should a full table grow by itself?** It doesn't, since that would stall one call for as long as it takes to move every tag. It refuses the insertion, and the caller chooses when to rebuild.
+
+## Rules that must always hold
+1. A tag that was added, and not removed, gives the runner it was last given, however often it has been moved.
+2. A stray tag, or one that was removed, is never taken for a runner.
+3. No tag is stored twice.
+4. An insertion that finds no room says so, and leaves the table exactly as it was.
+5. A lookup reads two buckets of one cache line each and the stash, and nothing else, however full the table is.
+6. A lookup allocates no memory.
+7. A table can be filled to nine-tenths of its slots.
