@@ -1,0 +1,37 @@
+import bytes
+
+fn bucket_of(tags: [u64]) -> Bucket {
+  var bucket = Bucket.new()
+  for at, tag in tags { bucket.push(Entry { tag, runner: u32(100 + at) }) }
+  bucket
+}
+
+fn list_bytes(count: Size) -> Int {
+  bytes.memory_size(List.filled(count, Bucket.new())) else panic("a bucket can be measured")
+}
+
+// `memory_size` includes what the allocator adds. Taking a difference leaves out its header, and
+// powers of two leave out its rounding.
+test "a bucket is the size of a cache line" {
+  expect list_bytes(2048) - list_bytes(1024) == 1024 * 64
+}
+
+test "a bucket has room for five entries" {
+  expect bucket_of([1, 2, 3, 4]).has_room()
+  expect not bucket_of([1, 2, 3, 4, 5]).has_room()
+}
+
+test "a tag matches its own slot" {
+  slot = each(0..5)
+  bucket = bucket_of([10, 11, 12, 13, 14])
+  expect bucket.matches(u64(10 + slot)) == u32(1) << slot
+  expect bucket.entry(slot) == Entry { tag: u64(10 + slot), runner: u32(100 + slot) }
+}
+
+test "the zeros in an unused slot aren't taken for tag 0" {
+  expect bucket_of([]).matches(0) == 0
+  expect bucket_of([7, 8]).matches(0) == 0
+  expect bucket_of([7, 0]).matches(0) == 0b10
+}
+
+test "every bit of a tag counts" { expect bucket_of([0]).matches(u64(1) << each(0..64)) == 0 }
