@@ -1,0 +1,116 @@
+// Every entry in the table's memory, found without hashing.
+fn TagTable.stored(self) -> List<Entry> {
+  @buckets.flat_map(
+    each_bucket => List.filled_by(each_bucket.size, slot => each_bucket.entry(slot))
+  )
+}
+
+fn TagTable.stash_size(self) -> Int { @buckets[@stash()].size }
+
+// The table stores just what the model does, once each, and finds all of it.
+fn expect_same(tags: TagTable, model: Map<Tag, Runner>) {
+  stored = tags.stored()
+  expect tags.size == model.size and stored.size == model.size
+  expect Map.of(stored, entry => (entry.tag, entry.runner)) == model
+  for tag, runner in model { expect tags.get(tag) == runner }
+}
+
+// The first few tags that have just these homes.
+fn tags_at(tags: TagTable, homes: (Size, Size), count: Size) -> List<Tag> {
+  var found = List<Tag>(), tag: Tag = 0
+  while found.size < count {
+    if tags.placement.homes(tag) == homes { found.push(tag) }
+    tag += 1
+  }
+
+  found
+}
+
+test "a tag gives its latest runner, and a stray gives none" {
+  var tags = TagTable(100)
+  tags.insert(0xe200_0001, 17)
+  tags.insert(0xe200_0002, 18)
+  tags.insert(0xe200_0001, 19)
+  expect tags.get(0xe200_0001) == 19 and tags.get(0xe200_0002) == 18
+  expect tags.get(0xe200_0003) is none and tags.size == 2
+}
+
+test "no tag or runner number is reserved" {
+  tag = each(0, u64.max_value())
+  runner = each(0, u32.max_value())
+  var tags = TagTable(each(0, 1, 100))
+  expect tags.get(tag) is none
+  tags.insert(tag, runner)
+  expect tags.get(tag) == runner
+}
+
+test "a table has ten slots for each nine tags of its capacity" {
+  expect [0, 1, 9, 10, 900].map(capacity => TagTable(capacity).slot_count())
+    == [10, 10, 10, 20, 1000]
+}
+
+test "tags with the same homes fill those and the stash, and then one is refused" {
+  var tags = TagTable(18), model = Map<Tag, Runner>()
+  rivals = tags_at(tags, (0, 2), 16)
+  for at, tag in rivals[..15] {
+    expect tags.stash_size() == max(at - 10, 0)
+    tags.insert(tag, u32(at))
+    model[tag] = u32(at)
+  }
+
+  before = copy tags
+  expect tags.insert(rivals[15], 99) fails Full { tag } and tag == rivals[15]
+  expect tags == before and tags.get(rivals[15]) is none
+
+  // A tag that's already there needs no room, whether it's at home or in the stash.
+  for tag in rivals[..15] {
+    tags.insert(tag, 1000)
+    model[tag] = 1000
+    expect_same(tags, model)
+  }
+}
+
+test "a lookup ignores every bucket but the tag's homes and the stash" (tag: Tag, seed: u64) {
+  var tags = TagTable(45, seed)
+  (first, second) = tags.placement.homes(tag)
+  for at in 0..tags.stash() {
+    if at != first and at != second { tags.buckets[at].push(Entry { tag, runner: 1 }) }
+  }
+
+  expect tags.get(tag) is none
+}
+
+test "a refusal names the tag" {
+  expect "{Full { tag: 0xe200_0001 }}" == "the table has no room for tag 00000000e2000001"
+}
+
+// The tables are tiny and the tags are few, so that steps often meet the same tag or a full table.
+type FewTags = u64 where it < 64
+type SmallCapacity = Int where 0 <= it <= 45
+type Step = insert(FewTags, Runner) | insert_run(FewTags, Runner)
+
+fn insert_in_both(edit tags: TagTable, edit model: Map<Tag, Runner>, tag: Tag, runner: Runner) {
+  before = copy tags
+  tags.insert(tag, runner) catch _ {
+    expect tags == before and not model.has(tag) and tags.stash_size() == 5
+    return
+  }
+
+  model[tag] = runner
+}
+
+test "it behaves like a Map" (capacity: SmallCapacity, seed: u64, steps: List<Step>) {
+  var tags = TagTable(capacity, seed), model = Map<Tag, Runner>()
+  for step in steps {
+    match step {
+      :insert(tag, runner) => insert_in_both(edit tags, edit model, tag, runner)
+      :insert_run(from, runner) => for tag in from..from + 16 {
+        insert_in_both(edit tags, edit model, tag, runner ^ u32(tag))
+      }
+    }
+
+    expect_same(tags, model)
+  }
+
+  for tag in 0..80 { expect tags.get(u64(tag)) == model.get(u64(tag)) }
+}
