@@ -4,6 +4,9 @@ pub const slot_count = 5
 
 pub type Slot = Int where 0 <= it < slot_count
 
+// Where an entry is, in a list of buckets.
+pub data Place { bucket: Size, slot: Slot }
+
 pub data Entry { tag: u64, runner: u32 }
 
 // The fields add up to 40 + 20 + 4 = 64 bytes, with no padding. The entries are in the first `size`

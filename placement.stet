@@ -22,6 +22,12 @@ pub inline fn Placement.homes(self, tag: u64) -> (Size, Size) {
   (Int(hash.mul_high(half)), @half + Int(hash.rotate_left(32).mul_high(half)))
 }
 
+// Where a tag would go if it were moved out of `home`.
+pub inline fn Placement.other_home(self, tag: u64, home: Size) -> Size {
+  (first, second) = @homes(tag)
+  if home == first { second } else { first }
+}
+
 // This is SplitMix64's finalizer. Each bit of the input affects all of the result, which matters
 // because a race's tags tend to differ in only a few bits.
 inline fn mix(n: u64) -> u64 {

@@ -5,7 +5,8 @@
 
 pub module
 
-import ./bucket { Bucket, Entry, Slot }
+import ./bucket { Bucket, Entry, Place }
+import ./chain
 import ./placement { Placement }
 
 pub type Tag = u64
@@ -22,8 +23,6 @@ pub data Full { tag: Tag }
 Full is Shown {
   fn text(self) -> Text { "the table has no room for tag {@tag.hex(16)}" }
 }
-
-type Place { bucket: Size, slot: Slot }
 
 // Makes an empty table that will be at most nine-tenths full when it holds `capacity` tags. This is
 // all the memory it will ever use. The seed decides which tags share buckets.
@@ -82,13 +81,18 @@ inline fn TagTable.find(self, tag: Tag, homes: (Size, Size)) -> Place? {
   if in_stash == 0 { none } else { Place { bucket: @stash(), slot: in_stash.trailing_zeros() } }
 }
 
-// Returns false, with nothing changed, if there's no room in either home.
+// Returns false, with nothing changed, if no room can be made in either home.
 fn TagTable.add_to_home(edit self, entry: Entry, homes: (Size, Size)) -> Bool {
   // Choosing the emptier home keeps the buckets level, so that few tags find both of theirs full.
   (first, second) = homes
   emptier = if @buckets[first].size <= @buckets[second].size { first } else { second }
-  if not @buckets[emptier].has_room() { return false }
-  @buckets[emptier].push(entry)
+  if @buckets[emptier].has_room() {
+    @buckets[emptier].push(entry)
+    return true
+  }
+
+  moves = chain.find(@buckets, @placement, homes) else return false
+  moves.apply(edit @buckets, entry)
   true
 }
 

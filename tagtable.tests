@@ -80,6 +80,28 @@ test "a lookup ignores every bucket but the tag's homes and the stash" (tag: Tag
   expect tags.get(tag) is none
 }
 
+test "nine-tenths of the slots can be filled, whatever the tags have in common" {
+  shift = each(0, 16, 32, 48)
+  var tags = TagTable(4500), model = Map<Tag, Runner>()
+  for serial in 0..4500 {
+    tags.insert(u64(serial) << shift, u32(serial))
+    model[u64(serial) << shift] = u32(serial)
+  }
+
+  expect tags.size * 10 == tags.slot_count() * 9 and tags.stash_size() == 0
+  expect_same(tags, model)
+}
+
+test "a table that's filled until it refuses loses nothing" {
+  var tags = TagTable(900, seed: u64(each(0..4))), model = Map<Tag, Runner>()
+  for serial in 0..1020 {
+    insert_in_both(edit tags, edit model, u64(serial), u32(serial))
+  }
+
+  expect 980 <= tags.size <= 1005
+  expect_same(tags, model)
+}
+
 test "a refusal names the tag" {
   expect "{Full { tag: 0xe200_0001 }}" == "the table has no room for tag 00000000e2000001"
 }
