@@ -52,3 +52,14 @@ pub inline fn Bucket.push(edit self, entry: Entry) {
   @set(@size, entry)
   @size += 1
 }
+
+// The last entry moves into the gap, and its slot is cleared.
+pub fn Bucket.remove(edit self, slot: Slot) -> Entry {
+  require slot < @size
+
+  removed = @entry(slot)
+  @size -= 1
+  @set(slot, @entry(@size))
+  @set(@size, Entry { tag: 0, runner: 0 })
+  removed
+}

@@ -35,3 +35,11 @@ test "the zeros in an unused slot aren't taken for tag 0" {
 }
 
 test "every bit of a tag counts" { expect bucket_of([0]).matches(u64(1) << each(0..64)) == 0 }
+
+test "a removal closes the gap" {
+  var bucket = bucket_of([10, 11, 12])
+  expect bucket.remove(0) == Entry { tag: 10, runner: 100 }
+  expect bucket.size == 2 and bucket.matches(10) == 0
+  expect bucket.entry(0) == Entry { tag: 12, runner: 102 }
+  expect bucket.remove(1).tag == 11 and bucket.remove(0).tag == 12 and bucket == Bucket.new()
+}

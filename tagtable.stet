@@ -9,6 +9,9 @@ import ./bucket { Bucket, Entry, Place }
 import ./chain
 import ./placement { Placement }
 
+// How many tags `get_pack` asks the memory for before it reads any of their buckets.
+const group_size = 32
+
 pub type Tag = u64
 pub type Runner = u32
 
@@ -41,8 +44,31 @@ pub fn TagTable.get(self, tag: Tag) -> Runner? {
   claim never panics
   claim terminates
 
-  place = try @find(tag, @placement.homes(tag))
-  @buckets[place.bucket].runners[place.slot]
+  @runner_of(tag, @placement.homes(tag))
+}
+
+// Looks up a whole pack of tags, and sets `runners[i]` to `get(tags[i])`. In a table too large for
+// the cache this is faster than calling `get` for each, since it waits for many buckets at once.
+pub fn TagTable.get_pack(self, tags: [Tag], edit runners: [Runner?]) {
+  require runners.size == tags.size
+  claim never allocates
+  claim never panics
+  claim terminates
+  tested claim every at, tag in tags { runners[at] == @get(tag) }
+
+  var homes: [(Size, Size); group_size] = [(0, 0); group_size]
+  for start in 0..tags.size by group_size {
+    count = min(group_size, tags.size - start)
+    for at in 0..count {
+      homes[at] = @placement.homes(tags[start + at])
+      @buckets.prefetch(homes[at].0)
+      @buckets.prefetch(homes[at].1)
+    }
+
+    for at in 0..count {
+      runners[start + at] = @runner_of(tags[start + at], homes[at])
+    }
+  }
 }
 
 // Gives a tag to a runner, in place of any runner who had it. Only a new tag can be refused, and
@@ -52,6 +78,7 @@ pub fn TagTable.insert(edit self, tag: Tag, runner: Runner) fails Full {
   claim terminates
   claim if fails { identical(self, old self) }
   tested claim if fails { @get(tag) is none } else { @get(tag) == runner }
+  tested claim if (old self).is_valid() { @is_valid() }
 
   entry = Entry { tag, runner }
   homes = @placement.homes(tag)
@@ -64,7 +91,25 @@ pub fn TagTable.insert(edit self, tag: Tag, runner: Runner) fails Full {
   @size += 1
 }
 
+// Takes a tag out and returns its runner, or returns none if it wasn't there.
+pub fn TagTable.remove(edit self, tag: Tag) -> Runner? {
+  claim never allocates
+  claim terminates
+  claim if result is none { identical(self, old self) }
+  tested claim result == old @get(tag)
+  tested claim if (old self).is_valid() { @is_valid() and @get(tag) is none }
+
+  place = try @find(tag, @placement.homes(tag))
+  @size -= 1
+  @buckets[place.bucket].remove(place.slot).runner
+}
+
 inline fn TagTable.stash(self) -> Size { @placement.bucket_count() }
+
+inline fn TagTable.runner_of(self, tag: Tag, homes: (Size, Size)) -> Runner? {
+  place = try @find(tag, homes)
+  @buckets[place.bucket].runners[place.slot]
+}
 
 inline fn TagTable.find(self, tag: Tag, homes: (Size, Size)) -> Place? {
   // Both homes are always read, so that their cache misses overlap. A tag is about as likely to be
@@ -96,10 +141,33 @@ fn TagTable.add_to_home(edit self, entry: Entry, homes: (Size, Size)) -> Bool {
   true
 }
 
-// Returns false, with nothing changed, if the stash is full.
+// Returns false, with nothing changed, if the stash is full and none of its tags can leave.
 fn TagTable.add_to_stash(edit self, entry: Entry) -> Bool {
-  edit stash = @buckets[@stash()]
-  if not stash.has_room() { return false }
-  stash.push(entry)
-  true
+  stash = @stash()
+  if @buckets[stash].has_room() {
+    @buckets[stash].push(entry)
+    return true
+  }
+
+  // Removals may have made room for a tag since it was stashed. If it stayed for good, a table
+  // whose tags come and go would in time have no stash to fall back on.
+  for slot in 0..bucket.slot_count {
+    stashed = @buckets[stash].entry(slot)
+    if @add_to_home(stashed, @placement.homes(stashed.tag)) {
+      @buckets[stash].set(slot, entry)
+      return true
+    }
+  }
+
+  false
+}
+
+// Each entry is just where a lookup of its tag ends, so it's in a home or the stash, and no tag is
+// stored twice.
+spec fn TagTable.is_valid(self) -> Bool {
+  @size == @buckets.sum(one => Int(one.size)) and every at, one in @buckets {
+    every slot in 0..one.size {
+      @find(one.tags[slot], @placement.homes(one.tags[slot])) == Place { bucket: at, slot }
+    }
+  }
 }

@@ -102,6 +102,57 @@ test "a table that's filled until it refuses loses nothing" {
   expect_same(tags, model)
 }
 
+test "a removed tag is a stray, wherever it was stored" {
+  var tags = TagTable(18), model = Map<Tag, Runner>()
+  rivals = tags_at(tags, (0, 2), 15)
+  for at, tag in rivals { insert_in_both(edit tags, edit model, tag, u32(at)) }
+
+  gone = rivals[each(0..15)]
+  remove_from_both(edit tags, edit model, gone)
+  expect tags.get(gone) is none and tags.remove(gone) is none
+  expect_same(tags, model)
+}
+
+test "a stashed tag goes home once there's room, if its place is needed" {
+  var tags = TagTable(18), model = Map<Tag, Runner>()
+  left = tags_at(tags, (0, 2), 11)
+  right = tags_at(tags, (1, 3), 15)
+
+  // The stash gets one tag from the left and four from the right, in any order.
+  turn = each(10..=14)
+  for at, tag in left[..10] + right[..turn] + left[10..] + right[turn..14] {
+    insert_in_both(edit tags, edit model, tag, u32(at))
+  }
+
+  expect tags.insert(right[14], 99) fails Full { .. }
+  remove_from_both(edit tags, edit model, left[0])
+  insert_in_both(edit tags, edit model, right[14], 99)
+  expect tags.get(right[14]) == 99
+  expect_same(tags, model)
+}
+
+test "a table stays usable at nine-tenths full while its tags are replaced ten times over" {
+  var tags = TagTable(450), model = Map<Tag, Runner>()
+  for serial in 0..4950 {
+    if serial >= 450 { remove_from_both(edit tags, edit model, u64(serial - 450)) }
+    tags.insert(u64(serial), u32(serial))
+    model[u64(serial)] = u32(serial)
+  }
+
+  expect_same(tags, model)
+}
+
+test "a pack of any size gets each tag's runner, and none for each stray" {
+  var tags = TagTable(45)
+  for runner in 0..45 { tags.insert(u64(2 * runner), u32(runner)) }
+
+  // The answers start out wrong, to show that every one is written.
+  pack = List.filled_by(each(0, 1, 31, 32, 33, 64, 90), at => u64(at))
+  var runners = List<Runner?>.filled(pack.size, 999)
+  tags.get_pack(pack, edit runners)
+  expect runners == pack.map(tag => if tag % 2 == 0 { some(u32(tag / 2)) } else { none })
+}
+
 test "a refusal names the tag" {
   expect "{Full { tag: 0xe200_0001 }}" == "the table has no room for tag 00000000e2000001"
 }
@@ -109,7 +160,7 @@ test "a refusal names the tag" {
 // The tables are tiny and the tags are few, so that steps often meet the same tag or a full table.
 type FewTags = u64 where it < 64
 type SmallCapacity = Int where 0 <= it <= 45
-type Step = insert(FewTags, Runner) | insert_run(FewTags, Runner)
+type Step = insert(FewTags, Runner) | insert_run(FewTags, Runner) | remove(FewTags)
 
 fn insert_in_both(edit tags: TagTable, edit model: Map<Tag, Runner>, tag: Tag, runner: Runner) {
   before = copy tags
@@ -121,11 +172,16 @@ fn insert_in_both(edit tags: TagTable, edit model: Map<Tag, Runner>, tag: Tag, r
   model[tag] = runner
 }
 
+fn remove_from_both(edit tags: TagTable, edit model: Map<Tag, Runner>, tag: Tag) {
+  expect tags.remove(tag) == model.swap_remove(tag)
+}
+
 test "it behaves like a Map" (capacity: SmallCapacity, seed: u64, steps: List<Step>) {
   var tags = TagTable(capacity, seed), model = Map<Tag, Runner>()
   for step in steps {
     match step {
       :insert(tag, runner) => insert_in_both(edit tags, edit model, tag, runner)
+      :remove(tag) => remove_from_both(edit tags, edit model, tag)
       :insert_run(from, runner) => for tag in from..from + 16 {
         insert_in_both(edit tags, edit model, tag, runner ^ u32(tag))
       }
@@ -134,5 +190,10 @@ test "it behaves like a Map" (capacity: SmallCapacity, seed: u64, steps: List<St
     expect_same(tags, model)
   }
 
-  for tag in 0..80 { expect tags.get(u64(tag)) == model.get(u64(tag)) }
+  every_tag = List.filled_by(80, tag => u64(tag))
+  var runners = List<Runner?>.filled(80, none)
+  tags.get_pack(every_tag, edit runners)
+  for at, tag in every_tag {
+    expect tags.get(tag) == model.get(tag) and runners[at] == model.get(tag)
+  }
 }
