@@ -104,6 +104,17 @@ pub fn TagTable.remove(edit self, tag: Tag) -> Runner? {
   @buckets[place.bucket].remove(place.slot).runner
 }
 
+// Returns a new table with the same tags and runners, and leaves this one as it is. Use a larger
+// capacity to grow, or another seed to separate tags that crowd the same buckets.
+pub fn TagTable.rebuilt(self, capacity: Size, seed: u64) -> TagTable fails Full {
+  var fresh = TagTable(capacity, seed)
+  for one in @buckets {
+    for slot in 0..one.size { fresh.insert(one.tags[slot], one.runners[slot]) }
+  }
+
+  fresh
+}
+
 inline fn TagTable.stash(self) -> Size { @placement.bucket_count() }
 
 inline fn TagTable.runner_of(self, tag: Tag, homes: (Size, Size)) -> Runner? {

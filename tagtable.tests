@@ -153,6 +153,30 @@ test "a pack of any size gets each tag's runner, and none for each stray" {
   expect runners == pack.map(tag => if tag % 2 == 0 { some(u32(tag / 2)) } else { none })
 }
 
+test "another seed makes room for a tag that was refused" {
+  var tags = TagTable(18), model = Map<Tag, Runner>()
+  rivals = tags_at(tags, (0, 2), 16)
+  for at, tag in rivals { insert_in_both(edit tags, edit model, tag, u32(at)) }
+  expect tags.size == 15 and tags.stash_size() == 5
+
+  tags = tags.rebuilt(18, seed: 1)
+  insert_in_both(edit tags, edit model, rivals[15], 15)
+  expect tags.size == 16
+  expect_same(tags, model)
+}
+
+test "a table can be rebuilt larger, but not too small for its tags" {
+  var tags = TagTable(45), model = Map<Tag, Runner>()
+  for serial in 0..45 {
+    insert_in_both(edit tags, edit model, u64(serial), u32(serial))
+  }
+
+  larger = tags.rebuilt(90, seed: 0)
+  expect larger.slot_count() == 100
+  expect_same(larger, model)
+  expect tags.rebuilt(27, seed: 0) fails Full { .. }
+}
+
 test "a refusal names the tag" {
   expect "{Full { tag: 0xe200_0001 }}" == "the table has no room for tag 00000000e2000001"
 }
@@ -160,7 +184,12 @@ test "a refusal names the tag" {
 // The tables are tiny and the tags are few, so that steps often meet the same tag or a full table.
 type FewTags = u64 where it < 64
 type SmallCapacity = Int where 0 <= it <= 45
-type Step = insert(FewTags, Runner) | insert_run(FewTags, Runner) | remove(FewTags)
+
+type Step =
+  | insert(FewTags, Runner)
+  | insert_run(FewTags, Runner)
+  | remove(FewTags)
+  | rebuild(SmallCapacity, u64)
 
 fn insert_in_both(edit tags: TagTable, edit model: Map<Tag, Runner>, tag: Tag, runner: Runner) {
   before = copy tags
@@ -182,6 +211,11 @@ test "it behaves like a Map" (capacity: SmallCapacity, seed: u64, steps: List<St
     match step {
       :insert(tag, runner) => insert_in_both(edit tags, edit model, tag, runner)
       :remove(tag) => remove_from_both(edit tags, edit model, tag)
+      :rebuild(new_capacity, new_seed) => tags = tags.rebuilt(new_capacity, new_seed) catch _ {
+        // Any fifteen tags fit, in two buckets and the stash.
+        expect model.size > 15
+        continue
+      }
       :insert_run(from, runner) => for tag in from..from + 16 {
         insert_in_both(edit tags, edit model, tag, runner ^ u32(tag))
       }
