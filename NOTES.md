@@ -11,4 +11,11 @@
 4. An insertion that finds no room says so, and leaves the table exactly as it was.
 5. A lookup reads two buckets of one cache line each and the stash, and nothing else, however full the table is.
 6. A lookup allocates no memory.
-7. A table can be filled to nine-tenths of its slots.
+7. A table can be filled to nine-tenths of its slots, barring rare bad luck with the hash, which another seed mends.
+
+## Other rules
+- A table has ten slots for each nine tags of its capacity, rounded up, and at least ten. So a capacity of 0 still takes a few tags.
+- `capacity` isn't a limit. Insertions succeed for as long as they find room.
+- Several tags may have the same runner.
+- Changing the runner of a tag that's present never fails, even in a full table.
+- The same capacity, seed and calls always give the same table and the same refusals.
