@@ -77,8 +77,8 @@ pub fn TagTable.insert(edit self, tag: Tag, runner: Runner) fails Full {
   claim never allocates
   claim terminates
   claim if fails { identical(self, old self) }
-  tested claim if fails { @get(tag) is none } else { @get(tag) == runner }
-  tested claim if (old self).is_valid() { @is_valid() }
+  tested claim if fails { @get(tag) is none }
+  tested claim if succeeds and (old self).is_valid() { @is_valid() and @get(tag) == runner }
 
   entry = Entry { tag, runner }
   homes = @placement.homes(tag)
