@@ -10,3 +10,6 @@ test "$(awk '$3 == "50,000" && $5 == "0"' tmp/demo.txt | wc -l)" -eq 8
 
 stet build bench/main.stet -o tmp/bench
 timeout 60 tmp/bench
+
+stet build bench/load.stet -o tmp/load
+timeout 60 tmp/load
