@@ -4,10 +4,10 @@ pub const slot_count = 5
 
 pub type Slot = Int where 0 <= it < slot_count
 
-// Where an entry is, in a list of buckets.
-pub data Place { bucket: Size, slot: Slot }
-
 pub data Entry { tag: u64, runner: u32 }
+
+// What came of storing an entry. If there was no room, nothing has changed.
+pub type Outcome = added | replaced | no_room
 
 // The fields add up to 40 + 20 + 4 = 64 bytes, with no padding. The entries are in the first `size`
 // slots, so no tag has to be set aside to mean "empty".
@@ -35,6 +35,11 @@ pub inline fn Bucket.matches(self, tag: u64) -> u32 {
   }
 
   found & ((u32(1) << Int(@size)) - 1)
+}
+
+pub inline fn Bucket.find(self, tag: u64) -> Slot? {
+  found = @matches(tag)
+  if found == 0 { none } else { found.trailing_zeros() }
 }
 
 pub inline fn Bucket.entry(self, slot: Slot) -> Entry {

@@ -5,20 +5,15 @@
 
 pub module
 
-import ./bucket { Bucket, Entry, Place }
-import ./chain
-import ./placement { Placement }
-
-// How many tags `get_pack` asks the memory for before it reads any of their buckets.
-const group_size = 32
+import hint
+import ./bucket { Bucket, Entry }
+import ./wide { WideBuckets }
 
 pub type Tag = u64
 pub type Runner = u32
 
-// The stash is the last of the buckets. It's no tag's home, and takes the tags that don't fit in
-// theirs.
-pub type TagTable { placement: Placement, buckets: List<Bucket>, pub readonly size: Size }
-  where buckets.size == placement.bucket_count() + 1
+// The stash takes the tags that don't fit in their own buckets. It's nearly always empty.
+pub type TagTable { buckets: WideBuckets, stash: Bucket, slots: Int, pub readonly size: Size }
 
 // There was no room for a new tag.
 pub data Full { tag: Tag }
@@ -30,21 +25,21 @@ Full is Shown {
 // Makes an empty table that will be at most nine-tenths full when it holds `capacity` tags. This is
 // all the memory it will ever use. The seed decides which tags share buckets.
 pub fn TagTable.new(capacity: Size, seed: u64 = 0) -> TagTable {
-  // Each pair of buckets has ten slots, for nine tags.
-  placement = Placement(half: max(capacity.ceil_div(9), 1), seed)
-  TagTable { placement, buckets: List.filled(placement.bucket_count() + 1, Bucket.new()), size: 0 }
+  slots = 10 * max(capacity.ceil_div(9), 1)
+  TagTable { buckets: WideBuckets(slots, seed), stash: Bucket.new(), slots, size: 0 }
 }
 
 // How many tags the buckets would hold if every slot were used. It doesn't count the stash.
-pub fn TagTable.slot_count(self) -> Int { @placement.bucket_count() * bucket.slot_count }
+pub fn TagTable.slot_count(self) -> Int { @slots }
 
 // Returns the runner who has this tag, or none for a stray.
-pub fn TagTable.get(self, tag: Tag) -> Runner? {
+pub inline fn TagTable.get(self, tag: Tag) -> Runner? {
   claim never allocates
   claim never panics
   claim terminates
 
-  @runner_of(tag, @placement.homes(tag))
+  if @stashed(tag) is some(slot) { return @stash.entry(slot).runner }
+  @buckets.get(tag)
 }
 
 // Looks up a whole pack of tags, and sets `runners[i]` to `get(tags[i])`. In a table too large for
@@ -56,18 +51,10 @@ pub fn TagTable.get_pack(self, tags: [Tag], edit runners: [Runner?]) {
   claim terminates
   tested claim every at, tag in tags { runners[at] == @get(tag) }
 
-  var homes: [(Size, Size); group_size] = [(0, 0); group_size]
-  for start in 0..tags.size by group_size {
-    count = min(group_size, tags.size - start)
-    for at in 0..count {
-      homes[at] = @placement.homes(tags[start + at])
-      @buckets.prefetch(homes[at].0)
-      @buckets.prefetch(homes[at].1)
-    }
-
-    for at in 0..count {
-      runners[start + at] = @runner_of(tags[start + at], homes[at])
-    }
+  @buckets.get_pack(tags, edit runners)
+  if @stash.size == 0 { return }
+  for at, tag in tags {
+    if @stash.find(tag) is some(slot) { runners[at] = @stash.entry(slot).runner }
   }
 }
 
@@ -76,18 +63,22 @@ pub fn TagTable.get_pack(self, tags: [Tag], edit runners: [Runner?]) {
 pub fn TagTable.insert(edit self, tag: Tag, runner: Runner) fails Full {
   claim never allocates
   claim terminates
-  claim if fails { identical(self, old self) }
+  tested claim if fails { identical(self, old self) }
   tested claim if fails { @get(tag) is none }
   tested claim if succeeds and (old self).is_valid() { @is_valid() and @get(tag) == runner }
 
   entry = Entry { tag, runner }
-  homes = @placement.homes(tag)
-  if @find(tag, homes) is some(place) {
-    @buckets[place.bucket].set(place.slot, entry)
+  if @stashed(tag) is some(slot) {
+    @stash.set(slot, entry)
     return
   }
 
-  if not (@add_to_home(entry, homes) or @add_to_stash(entry)) { fail Full { tag } }
+  match @buckets.put(entry) {
+    :added => {}
+    :replaced => return
+    :no_room => if not @add_to_stash(entry) { fail Full { tag } }
+  }
+
   @size += 1
 }
 
@@ -95,77 +86,52 @@ pub fn TagTable.insert(edit self, tag: Tag, runner: Runner) fails Full {
 pub fn TagTable.remove(edit self, tag: Tag) -> Runner? {
   claim never allocates
   claim terminates
-  claim if result is none { identical(self, old self) }
+  tested claim if result is none { identical(self, old self) }
   tested claim result == old @get(tag)
   tested claim if (old self).is_valid() { @is_valid() and @get(tag) is none }
 
-  place = try @find(tag, @placement.homes(tag))
+  runner = if @stashed(tag) is some(slot) {
+    @stash.remove(slot).runner
+  } else {
+    try @buckets.remove(tag)
+  }
+
   @size -= 1
-  @buckets[place.bucket].remove(place.slot).runner
+  runner
 }
 
 // Returns a new table with the same tags and runners, and leaves this one as it is. Use a larger
 // capacity to grow, or another seed to separate tags that crowd the same buckets.
 pub fn TagTable.rebuilt(self, capacity: Size, seed: u64) -> TagTable fails Full {
   var fresh = TagTable(capacity, seed)
-  for one in @buckets {
-    for slot in 0..one.size { fresh.insert(one.tags[slot], one.runners[slot]) }
-  }
-
+  @each_entry(entry => fresh.insert(entry.tag, entry.runner))
   fresh
 }
 
-inline fn TagTable.stash(self) -> Size { @placement.bucket_count() }
-
-inline fn TagTable.runner_of(self, tag: Tag, homes: (Size, Size)) -> Runner? {
-  place = try @find(tag, homes)
-  @buckets[place.bucket].runners[place.slot]
+fn TagTable.each_entry<E>(self, visit: fn(Entry) fails E) {
+  @buckets.each_entry(visit)
+  for slot in 0..@stash.size { visit(@stash.entry(slot)) }
 }
 
-inline fn TagTable.find(self, tag: Tag, homes: (Size, Size)) -> Place? {
-  // Both homes are always read, so that their cache misses overlap. A tag is about as likely to be
-  // in one as in the other, so the choice between them is arithmetic, and not a branch.
-  (first, second) = homes
-  in_first = @buckets[first].matches(tag)
-  in_either = in_first | @buckets[second].matches(tag)
-  if in_either != 0 {
-    home = first + (second - first) * Int(in_first == 0)
-    return Place { bucket: home, slot: in_either.trailing_zeros() }
-  }
-
-  in_stash = @buckets[@stash()].matches(tag)
-  if in_stash == 0 { none } else { Place { bucket: @stash(), slot: in_stash.trailing_zeros() } }
-}
-
-// Returns false, with nothing changed, if no room can be made in either home.
-fn TagTable.add_to_home(edit self, entry: Entry, homes: (Size, Size)) -> Bool {
-  // Choosing the emptier home keeps the buckets level, so that few tags find both of theirs full.
-  (first, second) = homes
-  emptier = if @buckets[first].size <= @buckets[second].size { first } else { second }
-  if @buckets[emptier].has_room() {
-    @buckets[emptier].push(entry)
-    return true
-  }
-
-  moves = chain.find(@buckets, @placement, homes) else return false
-  moves.apply(edit @buckets, entry)
-  true
+inline fn TagTable.stashed(self, tag: Tag) -> bucket.Slot? {
+  if @stash.size == 0 { return none }
+  hint.cold_path()
+  @stash.find(tag)
 }
 
 // Returns false, with nothing changed, if the stash is full and none of its tags can leave.
 fn TagTable.add_to_stash(edit self, entry: Entry) -> Bool {
-  stash = @stash()
-  if @buckets[stash].has_room() {
-    @buckets[stash].push(entry)
+  hint.no_inline()
+  if @stash.has_room() {
+    @stash.push(entry)
     return true
   }
 
   // Removals may have made room for a tag since it was stashed. If it stayed for good, a table
   // whose tags come and go would in time have no stash to fall back on.
   for slot in 0..bucket.slot_count {
-    stashed = @buckets[stash].entry(slot)
-    if @add_to_home(stashed, @placement.homes(stashed.tag)) {
-      @buckets[stash].set(slot, entry)
+    if @buckets.put(@stash.entry(slot)) is not :no_room {
+      @stash.set(slot, entry)
       return true
     }
   }
@@ -176,9 +142,9 @@ fn TagTable.add_to_stash(edit self, entry: Entry) -> Bool {
 // Each entry is just where a lookup of its tag ends, so it's in a home or the stash, and no tag is
 // stored twice.
 spec fn TagTable.is_valid(self) -> Bool {
-  @size == @buckets.sum(one => Int(one.size)) and every at, one in @buckets {
-    every slot in 0..one.size {
-      @find(one.tags[slot], @placement.homes(one.tags[slot])) == Place { bucket: at, slot }
+  @size == @buckets.entry_count() + @stash.size
+    and @buckets.is_valid()
+    and every slot in 0..@stash.size {
+      @stash.find(@stash.entry(slot).tag) == slot and @buckets.get(@stash.entry(slot).tag) is none
     }
-  }
 }

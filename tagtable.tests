@@ -1,11 +1,11 @@
 // Every entry in the table's memory, found without hashing.
 fn TagTable.stored(self) -> List<Entry> {
-  @buckets.flat_map(
-    each_bucket => List.filled_by(each_bucket.size, slot => each_bucket.entry(slot))
-  )
+  var entries = List<Entry>()
+  @each_entry(entry => entries.push(entry))
+  entries
 }
 
-fn TagTable.stash_size(self) -> Int { @buckets[@stash()].size }
+fn TagTable.stash_size(self) -> Int { @stash.size }
 
 // The table stores just what the model does, once each, and finds all of it.
 fn expect_same(tags: TagTable, model: Map<Tag, Runner>) {
@@ -19,7 +19,7 @@ fn expect_same(tags: TagTable, model: Map<Tag, Runner>) {
 fn tags_at(tags: TagTable, homes: (Size, Size), count: Size) -> List<Tag> {
   var found = List<Tag>(), tag: Tag = 0
   while found.size < count {
-    if tags.placement.homes(tag) == homes { found.push(tag) }
+    if tags.buckets.placement.homes(tag) == homes { found.push(tag) }
     tag += 1
   }
 
@@ -72,9 +72,9 @@ test "tags with the same homes fill those and the stash, and then one is refused
 
 test "a lookup ignores every bucket but the tag's homes and the stash" (tag: Tag, seed: u64) {
   var tags = TagTable(45, seed)
-  (first, second) = tags.placement.homes(tag)
-  for at in 0..tags.stash() {
-    if at != first and at != second { tags.buckets[at].push(Entry { tag, runner: 1 }) }
+  (first, second) = tags.buckets.placement.homes(tag)
+  for at in 0..tags.buckets.list.size {
+    if at != first and at != second { tags.buckets.list[at].push(Entry { tag, runner: 1 }) }
   }
 
   expect tags.get(tag) is none
