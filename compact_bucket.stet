@@ -1,0 +1,97 @@
+// A bucket that holds six entries in one cache line, by storing 48 bits for each tag in place
+// of 64. compact.stet works out the rest from where the bucket is.
+
+pub const slot_count = 6
+
+pub type Slot = Int where 0 <= it < slot_count
+
+// A search compares the checks of all the slots at once, and only looks at the rest of a key whose
+// check matches. The lowest bit of a check says that the entry is away from its first home.
+pub data Key { check: u32, rest: u16 }
+
+pub inline fn Key.is_away(self) -> Bool { @check & 1 == 1 }
+
+// The same tag's key in its other home.
+pub inline fn Key.moved(self) -> Key { Key { check: @check ^ 1, rest: @rest } }
+
+// These are bytes, and not fields, so that one vector of 32 can be loaded over the six checks.
+pub type CompactBucket { bytes: [u8; 64] = [0; 64] }
+
+const checks_at = 0
+const runners_at = 24
+const rests_at = 48
+const flags_at = 60
+
+// The flags have a bit for each slot that's used, and their upper half has the marks.
+const all_used: u32 = (1 << slot_count) - 1
+
+pub fn CompactBucket.new() -> CompactBucket { CompactBucket {} }
+
+pub inline fn CompactBucket.is_used(self, slot: Slot) -> Bool { (@flags() >> slot) & 1 == 1 }
+
+pub inline fn CompactBucket.has_room(self) -> Bool { @flags() & all_used != all_used }
+
+pub inline fn CompactBucket.key(self, slot: Slot) -> Key {
+  Key { check: @bytes.load_le32(checks_at + 4 * slot), rest: @bytes.load_le16(rests_at + 2 * slot) }
+}
+
+pub inline fn CompactBucket.runner(self, slot: Slot) -> u32 {
+  @bytes.load_le32(runners_at + 4 * slot)
+}
+
+// Returns a mask with a bit for each used slot that has this check.
+pub inline fn CompactBucket.candidates(self, check: u32) -> u32 {
+  var found: u32 = 0
+  for lane in 0..8 {
+    found |= if @bytes.load_le32(checks_at + 4 * lane) == check { u32(1) << lane } else { 0 }
+  }
+
+  found & @flags() & all_used
+}
+
+pub inline fn CompactBucket.find(self, key: Key) -> Slot? {
+  var left = @candidates(key.check)
+  while left != 0 {
+    slot = left.trailing_zeros()
+    if @key(slot).rest == key.rest { return slot }
+    left &= left - 1
+  }
+
+  none
+}
+
+pub inline fn CompactBucket.set_runner(edit self, slot: Slot, runner: u32) {
+  @bytes.store_le32(runners_at + 4 * slot, runner)
+}
+
+pub inline fn CompactBucket.set(edit self, slot: Slot, key: Key, runner: u32) {
+  @bytes.store_le32(checks_at + 4 * slot, key.check)
+  @bytes.store_le16(rests_at + 2 * slot, key.rest)
+  @set_runner(slot, runner)
+}
+
+pub inline fn CompactBucket.push(edit self, key: Key, runner: u32) {
+  require @has_room()
+
+  flags = @flags()
+  @set((~flags).trailing_zeros(), key, runner)
+  @set_flags(flags | (flags + 1))
+}
+
+pub inline fn CompactBucket.remove(edit self, slot: Slot) -> u32 {
+  @set_flags(@flags() & ~(u32(1) << slot))
+  @runner(slot)
+}
+
+// A bucket is marked when a tag that has it as its first home is stored in its second. A tag has
+// one of sixteen marks, so a search for a tag whose mark is missing can skip the second home. Marks
+// are never taken off, since tags share them. A stale one only costs that second look.
+pub inline fn CompactBucket.mark(edit self, key: Key) { @set_flags(@flags() | mark_of(key)) }
+
+pub inline fn CompactBucket.is_marked(self, key: Key) -> Bool { @flags() & mark_of(key) != 0 }
+
+inline fn mark_of(key: Key) -> u32 { u32(1) << Int((key.check >> 27) | 16) }
+
+inline fn CompactBucket.flags(self) -> u32 { @bytes.load_le32(flags_at) }
+
+inline fn CompactBucket.set_flags(edit self, flags: u32) { @bytes.store_le32(flags_at, flags) }
