@@ -8,8 +8,8 @@ const max_moves = 4
 // The search is over a tree of full buckets. Its two roots are the new tag's homes, and a node's
 // children are the other homes of its entries. This counts its first `max_moves` levels.
 const root_count = 2
-const max_nodes = 2 + 10 + 50 + 250
-const max_slots = 5
+const max_nodes = 2 + 12 + 72 + 432
+const max_slots = 6
 
 // Where an entry is, in a list of buckets.
 pub data Place { bucket: Size, slot: Size }

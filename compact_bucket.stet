@@ -29,6 +29,8 @@ pub fn CompactBucket.new() -> CompactBucket { CompactBucket {} }
 
 pub inline fn CompactBucket.is_used(self, slot: Slot) -> Bool { (@flags() >> slot) & 1 == 1 }
 
+pub spec fn CompactBucket.size(self) -> Int { (@flags() & all_used).count_ones() }
+
 pub inline fn CompactBucket.has_room(self) -> Bool { @flags() & all_used != all_used }
 
 pub inline fn CompactBucket.key(self, slot: Slot) -> Key {

@@ -7,13 +7,13 @@ pub module
 
 import hint
 import ./bucket { Bucket, Entry }
-import ./wide { WideBuckets }
+import ./buckets { Buckets }
 
 pub type Tag = u64
 pub type Runner = u32
 
 // The stash takes the tags that don't fit in their own buckets. It's nearly always empty.
-pub type TagTable { buckets: WideBuckets, stash: Bucket, slots: Int, pub readonly size: Size }
+pub type TagTable { buckets: Buckets, stash: Bucket, slots: Int, pub readonly size: Size }
 
 // There was no room for a new tag.
 pub data Full { tag: Tag }
@@ -26,7 +26,7 @@ Full is Shown {
 // all the memory it will ever use. The seed decides which tags share buckets.
 pub fn TagTable.new(capacity: Size, seed: u64 = 0) -> TagTable {
   slots = 10 * max(capacity.ceil_div(9), 1)
-  TagTable { buckets: WideBuckets(slots, seed), stash: Bucket.new(), slots, size: 0 }
+  TagTable { buckets: Buckets(slots, seed), stash: Bucket.new(), slots, size: 0 }
 }
 
 // How many tags the buckets would hold if every slot were used. It doesn't count the stash.

@@ -1,3 +1,5 @@
+import ./compact { min_slots, tag_between }
+
 // Every entry in the table's memory, found without hashing.
 fn TagTable.stored(self) -> List<Entry> {
   var entries = List<Entry>()
@@ -17,9 +19,10 @@ fn expect_same(tags: TagTable, model: Map<Tag, Runner>) {
 
 // The first few tags that have just these homes.
 fn tags_at(tags: TagTable, homes: (Size, Size), count: Size) -> List<Tag> {
+  :wide(wide) = tags.buckets else panic("the table is small")
   var found = List<Tag>(), tag: Tag = 0
   while found.size < count {
-    if tags.buckets.placement.homes(tag) == homes { found.push(tag) }
+    if wide.placement.homes(tag) == homes { found.push(tag) }
     tag += 1
   }
 
@@ -68,16 +71,6 @@ test "tags with the same homes fill those and the stash, and then one is refused
     model[tag] = 1000
     expect_same(tags, model)
   }
-}
-
-test "a lookup ignores every bucket but the tag's homes and the stash" (tag: Tag, seed: u64) {
-  var tags = TagTable(45, seed)
-  (first, second) = tags.buckets.placement.homes(tag)
-  for at in 0..tags.buckets.list.size {
-    if at != first and at != second { tags.buckets.list[at].push(Entry { tag, runner: 1 }) }
-  }
-
-  expect tags.get(tag) is none
 }
 
 test "nine-tenths of the slots can be filled, whatever the tags have in common" {
@@ -175,6 +168,30 @@ test "a table can be rebuilt larger, but not too small for its tags" {
   expect larger.slot_count() == 100
   expect_same(larger, model)
   expect tags.rebuilt(27, seed: 0) fails Full { .. }
+}
+
+// The least capacity whose buckets hold six tags each.
+const large_capacity = 707_788
+
+test "a large table has as many slots as a small one would" {
+  expect TagTable(large_capacity - 1).buckets is :wide(_)
+  expect TagTable(large_capacity).buckets is :compact(_)
+  expect TagTable(large_capacity).slot_count() == 786_440
+}
+
+test "a large table stashes, refuses and is rebuilt as a small one is" {
+  var tags = TagTable(0), model = Map<Tag, Runner>()
+  large = compact.CompactBuckets(min_slots, seed: 0)
+  rivals = List.filled_by(18, variant => tag_between(large, 2, 5, variant))
+  tags.buckets = :compact(large)
+  for at, tag in rivals { insert_in_both(edit tags, edit model, tag, u32(at)) }
+  expect tags.size == 17 and tags.stash_size() == 5
+
+  remove_from_both(edit tags, edit model, rivals[0])
+  insert_in_both(edit tags, edit model, rivals[17], 17)
+  expect tags.size == 17
+  expect_same(tags, model)
+  expect_same(tags.rebuilt(45, seed: 0), model)
 }
 
 test "a refusal names the tag" {

@@ -1,0 +1,129 @@
+// Makes a tag with these homes, one even and one odd, in the smallest table. Tags whose variants
+// differ by four have the same check.
+pub fn tag_between(buckets: CompactBuckets, first: Size, second: Size, variant: Size) -> u64 {
+  sum = (first + second) % min_buckets
+  key = Key { check: u32((sum << 15) + variant % 4 * 2), rest: u16(variant / 4) }
+  buckets.tag_at(Home { bucket: first, key }, Unscrambler(buckets.scrambler))
+}
+
+// The buckets store just what the model does, once each, and find all of it.
+fn expect_same(buckets: CompactBuckets, model: Map<u64, u32>) {
+  var stored = List<Entry>()
+  buckets.each_entry(entry => stored.push(entry))
+  expect stored.size == model.size and Map.of(stored, entry => (entry.tag, entry.runner)) == model
+  for tag, runner in model { expect buckets.get(tag) == runner }
+}
+
+test "a tag has two different homes, and either gives back the whole tag" (seed: u64, tags: [u64]) {
+  buckets = CompactBuckets(min_slots + each(0, 1, 100_000), seed)
+  unscrambler = Unscrambler(buckets.scrambler)
+
+  // The last two have the lowest and the highest hash.
+  for tag in tags + [unscrambler.tag(0), unscrambler.tag(u64.max_value())] {
+    first = buckets.first_home(tag)
+    second = buckets.opposite(first)
+    expect first.bucket != second.bucket and buckets.opposite(second) == first
+    expect buckets.tag_at(first, unscrambler) == tag and buckets.tag_at(second, unscrambler) == tag
+  }
+}
+
+test "a stray isn't taken for a tag whose hash differs in one bit" {
+  var buckets = CompactBuckets(min_slots + each(0, 1), seed: 0)
+  unscrambler = Unscrambler(buckets.scrambler)
+  hash = each(0, 0x1234_5678_9abc_def0, u64.max_value())
+  expect buckets.put(Entry { tag: unscrambler.tag(hash), runner: 1 }) is :added
+  for bit in 0..64 {
+    expect buckets.get(unscrambler.tag(hash ^ (u64(1) << bit))) is none
+  }
+}
+
+test "tags that differ only in which home is their first are told apart" {
+  var buckets = CompactBuckets(min_slots, seed: 0), model = Map<u64, u32>()
+  for variant in 0..12 {
+    put_in_both(edit buckets, edit model, tag_between(buckets, 2, 5, variant), 1)
+  }
+
+  // Half of those are in bucket 5, where these would be at home.
+  for variant in 0..12 {
+    expect buckets.get(tag_between(buckets, 5, 2, variant)) is none
+  }
+
+  expect model.size == 12
+  expect_same(buckets, model)
+}
+
+test "a lookup ignores every bucket but the tag's homes" (tag: u64) {
+  var buckets = CompactBuckets(min_slots, seed: 0), decoy = CompactBucket.new()
+  first = buckets.first_home(tag)
+  second = buckets.opposite(first)
+  decoy.push(first.key, 1)
+  decoy.push(second.key, 1)
+  decoy.mark(first.key)
+  for edit one in buckets.list { one = decoy }
+  for home in [first, second] { buckets.list[home.bucket] = CompactBucket.new() }
+  buckets.list[first.bucket].mark(first.key)
+
+  var runners: [u32?; 1] = [some(9)]
+  buckets.get_pack([tag], edit runners)
+  expect buckets.get(tag) is none and runners[0] is none
+}
+
+test "a chain has up to four moves, and each moved tag is still found" {
+  var buckets = CompactBuckets(min_slots, seed: 0), model = Map<u64, u32>()
+  length = each(1..=5)
+
+  // Each bucket of the path is filled with tags whose other home is the next one.
+  for step in 0..=length {
+    for variant in 0..slot_count {
+      tag = tag_between(buckets, far_apart(step), far_apart(step + 1), variant)
+      put_in_both(edit buckets, edit model, tag, u32(10 * step + variant))
+    }
+  }
+
+  (first, second) = each((0, 1), (1, 0))
+  newcomer = tag_between(buckets, far_apart(first), far_apart(second), 99)
+  put_in_both(edit buckets, edit model, newcomer, 99)
+  expect model.has(newcomer) == (length <= 4)
+  expect_same(buckets, model)
+}
+
+// Buckets that are odd and even by turns, and far enough apart that their tags get different marks.
+fn far_apart(number: Int) -> Size { number * 20_001 }
+
+fn put_in_both(edit buckets: CompactBuckets, edit model: Map<u64, u32>, tag: u64, runner: u32) {
+  outcome = buckets.put(Entry { tag, runner })
+  expect (outcome is :replaced) == model.has(tag)
+  if outcome is not :no_room { model[tag] = runner }
+}
+
+// The tags share six buckets, so that steps often meet the same tag, the same check or a full home.
+const crowd_size = 6 * 3 * 8
+
+type CrowdMember = Int where 0 <= it < crowd_size
+type Step = put(CrowdMember, u32) | put_run(CrowdMember, u32) | remove(CrowdMember)
+
+test "crowded buckets behave like a Map" (seed: u64, steps: List<Step>) {
+  var buckets = CompactBuckets(min_slots, seed), model = Map<u64, u32>()
+  crowd = List.filled_by(crowd_size, at => {
+    first = at % 6
+    tag_between(buckets, far_apart(first), far_apart((first + 1 + at / 6 % 3 * 2) % 6), at / 18)
+  })
+
+  var runners = List<u32?>.filled(crowd_size, none)
+  for step in steps {
+    match step {
+      :put(at, runner) => put_in_both(edit buckets, edit model, crowd[at], runner)
+      :remove(at) => expect buckets.remove(crowd[at]) == model.swap_remove(crowd[at])
+      :put_run(from, runner) => for at in from..from + 12 {
+        put_in_both(edit buckets, edit model, crowd[at * 7 % crowd_size], runner ^ u32(at))
+      }
+    }
+
+    buckets.get_pack(crowd, edit runners)
+    for at, tag in crowd {
+      expect buckets.get(tag) == model.get(tag) and runners[at] == model.get(tag)
+    }
+  }
+
+  expect_same(buckets, model)
+}
