@@ -7,7 +7,7 @@
 import ./bucket { Entry, Outcome }
 import ./chain { Chain, Place, Searchable }
 import ./compact_bucket { CompactBucket, Key, slot_count }
-import ./scrambler { Scrambler, Unscrambler }
+import ./scrambler { Scrambler }
 
 // The hashes that share a first home are consecutive. With this many buckets there are at most 2^47
 // of them, so they differ in the low 47 bits, which a key holds.
@@ -47,11 +47,11 @@ pub inline fn CompactBuckets.opposite(self, home: Home) -> Home {
 }
 
 // Undoes `first_home` and `opposite`.
-pub fn CompactBuckets.tag_at(self, home: Home, unscrambler: Unscrambler) -> u64 {
+pub fn CompactBuckets.tag_at(self, home: Home) -> u64 {
   first = if home.key.is_away() { @opposite(home) } else { home }
   (lowest_hash, _) = u64(first.bucket).div_wide(0, u64(@list.size))
   low_bits = (u64(first.key.rest) << 31) | u64(first.key.check >> 1)
-  unscrambler.tag(lowest_hash +% ((low_bits -% lowest_hash) & ((1 << key_bits) - 1)))
+  @scrambler.tag(lowest_hash +% ((low_bits -% lowest_hash) & ((1 << key_bits) - 1)))
 }
 
 pub inline fn CompactBuckets.get(self, tag: u64) -> u32? {
@@ -101,11 +101,10 @@ pub fn CompactBuckets.remove(edit self, tag: u64) -> u32? {
 }
 
 pub fn CompactBuckets.each_entry<E>(self, visit: fn(Entry) fails E) {
-  unscrambler = Unscrambler(@scrambler)
   for at, one in @list {
     for slot in 0..slot_count {
       if not one.is_used(slot) { continue }
-      tag = @tag_at(Home { bucket: at, key: one.key(slot) }, unscrambler)
+      tag = @tag_at(Home { bucket: at, key: one.key(slot) })
       visit(Entry { tag, runner: one.runner(slot) })
     }
   }

@@ -3,7 +3,7 @@
 pub fn tag_between(buckets: CompactBuckets, first: Size, second: Size, variant: Size) -> u64 {
   sum = (first + second) % min_buckets
   key = Key { check: u32((sum << 15) + variant % 4 * 2), rest: u16(variant / 4) }
-  buckets.tag_at(Home { bucket: first, key }, Unscrambler(buckets.scrambler))
+  buckets.tag_at(Home { bucket: first, key })
 }
 
 // The buckets store just what the model does, once each, and find all of it.
@@ -16,24 +16,22 @@ fn expect_same(buckets: CompactBuckets, model: Map<u64, u32>) {
 
 test "a tag has two different homes, and either gives back the whole tag" (seed: u64, tags: [u64]) {
   buckets = CompactBuckets(min_slots + each(0, 1, 100_000), seed)
-  unscrambler = Unscrambler(buckets.scrambler)
 
   // The last two have the lowest and the highest hash.
-  for tag in tags + [unscrambler.tag(0), unscrambler.tag(u64.max_value())] {
+  for tag in tags + [buckets.scrambler.tag(0), buckets.scrambler.tag(u64.max_value())] {
     first = buckets.first_home(tag)
     second = buckets.opposite(first)
     expect first.bucket != second.bucket and buckets.opposite(second) == first
-    expect buckets.tag_at(first, unscrambler) == tag and buckets.tag_at(second, unscrambler) == tag
+    expect buckets.tag_at(first) == tag and buckets.tag_at(second) == tag
   }
 }
 
 test "a stray isn't taken for a tag whose hash differs in one bit" {
   var buckets = CompactBuckets(min_slots + each(0, 1), seed: 0)
-  unscrambler = Unscrambler(buckets.scrambler)
   hash = each(0, 0x1234_5678_9abc_def0, u64.max_value())
-  expect buckets.put(Entry { tag: unscrambler.tag(hash), runner: 1 }) is :added
+  expect buckets.put(Entry { tag: buckets.scrambler.tag(hash), runner: 1 }) is :added
   for bit in 0..64 {
-    expect buckets.get(unscrambler.tag(hash ^ (u64(1) << bit))) is none
+    expect buckets.get(buckets.scrambler.tag(hash ^ (u64(1) << bit))) is none
   }
 }
 

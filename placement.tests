@@ -10,8 +10,8 @@ test "serial numbers spread evenly over every pair of homes, wherever they are i
 }
 
 test "the next seed gives serial numbers unrelated homes" {
-  homes = Set.of(List.filled_by(64, tag => Placement(1 << 20, seed: 0).homes(u64(tag))))
+  homes = Set.of(List.filled_by(64, tag => Placement(1 << 17, seed: 0).homes(u64(tag))))
   for tag in 0..64 {
-    expect not homes.has(Placement(1 << 20, seed: 1).homes(u64(tag)))
+    expect not homes.has(Placement(1 << 17, seed: 1).homes(u64(tag)))
   }
 }

@@ -7,7 +7,7 @@ fn TagTable.stored(self) -> List<Entry> {
   entries
 }
 
-fn TagTable.stash_size(self) -> Int { @stash.size }
+fn TagTable.stash_size(self) -> Int { @stash.size() }
 
 // The table stores just what the model does, once each, and finds all of it.
 fn expect_same(tags: TagTable, model: Map<Tag, Runner>) {
@@ -15,6 +15,10 @@ fn expect_same(tags: TagTable, model: Map<Tag, Runner>) {
   expect tags.size == model.size and stored.size == model.size
   expect Map.of(stored, entry => (entry.tag, entry.runner)) == model
   for tag, runner in model { expect tags.get(tag) == runner }
+
+  var runners = List<Runner?>.filled(model.size, none)
+  tags.get_pack(model.keys(), edit runners)
+  expect runners == model.values().map(runner => some(runner))
 }
 
 // The first few tags that have just these homes.
@@ -137,13 +141,28 @@ test "a table stays usable at nine-tenths full while its tags are replaced ten t
 
 test "a pack of any size gets each tag's runner, and none for each stray" {
   var tags = TagTable(45)
-  for runner in 0..45 { tags.insert(u64(2 * runner), u32(runner)) }
+  for runner in 0..45 { tags.insert(u64(2 * runner + 2), u32(runner + 1)) }
 
   // The answers start out wrong, to show that every one is written.
-  pack = List.filled_by(each(0, 1, 31, 32, 33, 64, 90), at => u64(at))
+  pack = List.filled_by(
+    each(0, 1, 7, 8, 9, 31, 32, 33, 64, 90, 128, 129, 136, 300),
+    at => u64(1 + at % 90),
+  )
   var runners = List<Runner?>.filled(pack.size, 999)
   tags.get_pack(pack, edit runners)
   expect runners == pack.map(tag => if tag % 2 == 0 { some(u32(tag / 2)) } else { none })
+}
+
+test "a pack finds tag 0 only if it's there, wherever it is in the pack" {
+  var tags = TagTable(45), pack = List<Tag>.filled(each(3, 20, 130), 5)
+  tags.insert(5, 1)
+  wearer: Runner? = each(none, some(2))
+  if wearer is some(runner) { tags.insert(0, runner) }
+
+  pack[each(0, pack.size / 2, pack.size - 1)] = 0
+  var runners = List<Runner?>.filled(pack.size, 999)
+  tags.get_pack(pack, edit runners)
+  expect runners == pack.map(tag => if tag == 0 { wearer } else { some(u32(1)) })
 }
 
 test "another seed makes room for a tag that was refused" {

@@ -1,11 +1,14 @@
-// A list of buckets that store whole tags, five to a bucket.
+// The buckets of a table that's small enough to stay in the cache. They store whole tags, five to a
+// bucket. A lookup reads both of a tag's homes, which is quicker here than a branch between them.
 
-import ./bucket { Bucket, Entry, Outcome, slot_count }
+import hint
+import ./bucket { Bucket, Entry, Outcome, runner_in_either, slot_count, unused_tag }
 import ./chain { Chain, Place, Searchable }
 import ./placement { Placement }
 
-// How many tags `get_pack` asks the memory for before it reads any of their buckets.
-const group_size = 32
+// `get_pack` finds the homes of this many tags before it reads any of them, a row at a time.
+const group_size = 128
+const lanes = 8
 
 pub type WideBuckets { pub placement: Placement, pub list: List<Bucket> }
   where list.size == placement.bucket_count()
@@ -15,23 +18,65 @@ pub fn WideBuckets.new(slots: Size, seed: u64) -> WideBuckets {
   WideBuckets { placement, list: List.filled(placement.bucket_count(), Bucket.new()) }
 }
 
-pub inline fn WideBuckets.get(self, tag: u64) -> u32? { @runner_of(tag, @placement.homes(tag)) }
+pub inline fn WideBuckets.get(self, tag: u64) -> u32? {
+  if tag == unused_tag {
+    hint.cold_path()
+    return @plain_get(tag)
+  }
+
+  (first, second) = @homes(tag)
+  runner_in_either(first, second, tag)
+}
+
+// This isn't `inline`, so that its indexes are proved here, and a caller's loop has no guards for
+// them. It's small enough to be inlined anyway.
+fn WideBuckets.homes(self, tag: u64) -> (read Bucket, read Bucket) {
+  (first, second) = @placement.homes(tag)
+  (@list[first], @list[second])
+}
 
 pub fn WideBuckets.get_pack(self, tags: [u64], edit runners: [u32?]) {
   require runners.size == tags.size
 
-  var homes: [(Size, Size); group_size] = [(0, 0); group_size]
   for start in 0..tags.size by group_size {
-    count = min(group_size, tags.size - start)
-    for at in 0..count {
-      homes[at] = @placement.homes(tags[start + at])
-      @list.prefetch(homes[at].0)
-      @list.prefetch(homes[at].1)
-    }
+    end = min(start + group_size, tags.size)
+    @get_group(tags[start..end], edit runners[start..end])
+  }
+}
 
-    for at in 0..count {
-      runners[start + at] = @runner_of(tags[start + at], homes[at])
+// Hashing all the tags first lets vectors do it, and leaves the searches a short chain of steps
+// each, so that the processor can overlap many of them.
+simd fn WideBuckets.get_group(self, tags: [u64], edit runners: [u32?]) {
+  require runners.size == tags.size, tags.size <= group_size
+
+  if tags.size < lanes {
+    for at, tag in tags { runners[at] = @get(tag) }
+    return
+  }
+
+  var firsts: [u32; group_size] = [0; group_size], seconds: [u32; group_size] = [0; group_size]
+  var lowest: [u64; lanes] = [u64.max_value(); lanes]
+  for next in 0..tags.size by lanes {
+    // The last row overlaps the one before it, so that no tags are left over.
+    start = min(next, tags.size - lanes)
+    var row: [u64; lanes] = [0; lanes]
+    for lane in 0..lanes { row[lane] = tags[start + lane] }
+    for lane in 0..lanes { lowest[lane] = min(lowest[lane], row[lane]) }
+    for lane in 0..lanes {
+      (first, second) = @placement.homes(row[lane])
+      (firsts[start + lane], seconds[start + lane]) = (u32(first), u32(second))
     }
+  }
+
+  for at, tag in tags {
+    runners[at] = runner_in_either(@list[firsts[at]], @list[seconds[at]], tag)
+  }
+
+  // Testing for this tag in the loop above would cost every other one a branch.
+  var has_unused = false
+  for lane in 0..lanes { has_unused |= lowest[lane] == unused_tag }
+  if has_unused {
+    for at, tag in tags { runners[at] = @plain_get(tag) }
   }
 }
 
@@ -44,7 +89,7 @@ pub fn WideBuckets.put(edit self, entry: Entry) -> Outcome {
 
   // Choosing the emptier home keeps the buckets level, so that few tags find both of theirs full.
   (first, second) = homes
-  emptier = if @list[first].size <= @list[second].size { first } else { second }
+  emptier = if @list[first].size() <= @list[second].size() { first } else { second }
   if @list[emptier].has_room() {
     @list[emptier].push(entry)
     return :added
@@ -61,7 +106,7 @@ pub fn WideBuckets.remove(edit self, tag: u64) -> u32? {
 
 pub fn WideBuckets.each_entry<E>(self, visit: fn(Entry) fails E) {
   for one in @list {
-    for slot in 0..one.size { visit(one.entry(slot)) }
+    for slot in 0..one.size() { visit(one.entry(slot)) }
   }
 }
 
@@ -87,8 +132,9 @@ pub fn WideBuckets.apply(edit self, found: Chain, entry: Entry) {
   @list[found.end].push(carried)
 }
 
-inline fn WideBuckets.runner_of(self, tag: u64, homes: (Size, Size)) -> u32? {
-  place = try @find(tag, homes)
+fn WideBuckets.plain_get(self, tag: u64) -> u32? {
+  hint.no_inline()
+  place = try @find(tag, @placement.homes(tag))
   @list[place.bucket].entry(place.slot).runner
 }
 
@@ -102,12 +148,12 @@ inline fn WideBuckets.find(self, tag: u64, homes: (Size, Size)) -> Place? {
   Place { bucket: first + (second - first) * Int(in_first == 0), slot: in_either.trailing_zeros() }
 }
 
-pub spec fn WideBuckets.entry_count(self) -> Int { @list.sum(one => Int(one.size)) }
+pub spec fn WideBuckets.entry_count(self) -> Int { @list.sum(one => one.size()) }
 
-// Each entry is just where a search for its tag ends.
+// Each entry is just where a search for its tag ends, and no tag lingers in an unused slot.
 pub spec fn WideBuckets.is_valid(self) -> Bool {
-  every at, one in @list {
-    every slot in 0..one.size {
+  @list.all(one => one.is_clean()) and every at, one in @list {
+    every slot in 0..one.size() {
       @find(one.entry(slot).tag, @placement.homes(one.entry(slot).tag))
         == Place { bucket: at, slot }
     }

@@ -7,3 +7,18 @@ test "a lookup ignores every bucket but the tag's homes" (tag: u64, seed: u64) {
 
   expect buckets.get(tag) is none
 }
+
+test "the fast lookups agree with the plain one" (seed: u64, stored: [u64], strays: [u64]) {
+  var buckets = WideBuckets(each(10, 60), seed)
+  for at, tag in stored { _ = buckets.put(Entry { tag, runner: u32(at) }) }
+  for tag in stored.first_items(2) { _ = buckets.remove(tag) }
+
+  // Small numbers are among the strays, since runners and sizes share a vector with the tags.
+  asked =
+    stored + strays + List.filled_by(8, at => u64(at)) + List.filled_by(6, at => u64(at) << 32)
+  var runners = List<u32?>.filled(asked.size, 999)
+  buckets.get_pack(asked, edit runners)
+  for at, tag in asked {
+    expect buckets.get(tag) == buckets.plain_get(tag) and runners[at] == buckets.plain_get(tag)
+  }
+}

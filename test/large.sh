@@ -1,0 +1,6 @@
+#!/bin/sh
+# Fills tables of each kind with many patterns of tags, and compares large ones with a Map.
+set -e
+
+stet build test/large/main.stet -o tmp/large
+timeout 300 tmp/large

@@ -1,0 +1,86 @@
+// Checks what takes too long in a test that isn't optimized. It panics if something is wrong.
+
+import random
+import tagtable { Runner, Tag, TagTable }
+
+// The least capacity whose buckets hold six tags each.
+const compact_capacity = 707_788
+
+fn check(is_right: Bool, what: Str) {
+  if not is_right { panic("wrong: {what}") }
+}
+
+fn fill(capacity: Size, seed: u64, tag_of: fn(u64) -> Tag) {
+  var tags = TagTable(capacity, seed)
+  for serial in 0..capacity {
+    tags.insert(tag_of(u64(serial)), 0) catch _ {
+      panic("a table for {capacity} tags, with seed {seed}, refused one at {tags.size}")
+    }
+  }
+
+  check(tags.size == capacity, "the size")
+}
+
+// A weak hash fails here: it suits most runs of serial numbers, and crowds a few together.
+fn fill_with_patterns(capacity: Size, rounds: Int, edit rng: random.Rng) {
+  for _ in 0..rounds {
+    for shift in 0..=64 - capacity.bit_width() {
+      (seed, prefix, stride) = (rng.next(), rng.next(), (rng.next() >> shift) | 1)
+      fill(capacity, seed, serial => prefix +% (serial << shift))
+      fill(capacity, seed, serial => prefix +% serial *% stride)
+      fill(capacity, seed, serial => ((serial >> 4) << max(shift, 4)) | (serial & 15))
+    }
+  }
+}
+
+fn check_lookups(tags: TagTable, model: Map<Tag, Runner>, asked: [Tag], edit rng: random.Rng) {
+  check(tags.size == model.size, "the size")
+  var runners = List<Runner?>.filled(asked.size, 0), from = 0
+  while from < asked.size {
+    end = min(from + rng.below(300), asked.size)
+    tags.get_pack(asked[from..end], edit runners[from..end])
+    from = end
+  }
+
+  for at, tag in asked {
+    check(tags.get(tag) == model.get(tag) and runners[at] == model.get(tag), "a lookup")
+  }
+}
+
+// Insertions outnumber removals, so the table fills until it refuses, and then stays that full.
+fn compare_with_map(capacity: Size, edit rng: random.Rng) {
+  pool = List.filled_by(capacity * 3 / 2, at => if at % 2 == 0 { u64(at / 2) } else { rng.next() })
+  var tags = TagTable(capacity, rng.next()), model = Map<Tag, Runner>(), refusals = 0
+  while refusals < 1000 {
+    for _ in 0..capacity / 2 {
+      (tag, runner) = (pool[rng.below(pool.size)], u32.wrap(rng.next()))
+      if rng.below(5) == 0 {
+        check(tags.remove(tag) == model.swap_remove(tag), "a removal")
+        continue
+      }
+
+      tags.insert(tag, runner) catch _ {
+        check(not model.has(tag) and tags.size >= capacity, "a refusal")
+        refusals += 1
+        continue
+      }
+
+      model[tag] = runner
+    }
+
+    check_lookups(tags, model, pool, edit rng)
+  }
+
+  check_lookups(tags.rebuilt(tags.size, rng.next()), model, pool, edit rng)
+}
+
+fn main() {
+  var rng = random.new(5)
+  fill_with_patterns(450, rounds: 200, edit rng)
+  fill_with_patterns(4500, rounds: 20, edit rng)
+  fill_with_patterns(50_000, rounds: 2, edit rng)
+  fill_with_patterns(compact_capacity, rounds: 1, edit rng)
+  for capacity in [50_000, compact_capacity - 1, compact_capacity, 1_000_003] {
+    compare_with_map(capacity, edit rng)
+  }
+}
