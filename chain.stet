@@ -37,11 +37,19 @@ pub type Chain {
 // The search keeps no set of visited buckets. A chain that passed through a bucket twice would move
 // the wrong entry, but it has a shortcut, and a breadth-first search finds that first.
 pub fn find<B: Searchable>(buckets: B, homes: (Size, Size)) -> Chain? {
-  slots = buckets.slots_per_bucket()
-  node_count = root_count * (1 + slots * (1 + slots * (1 + slots)))
+  // One move is nearly always enough, and it isn't worth clearing a whole tree for that.
+  var roots: [Size; root_count] = [0; root_count]
+  if search(buckets, homes, edit roots) is some(chain) { return chain }
 
-  // The tree is stored level by level, as a heap is, so a node needs no link to its parent.
+  slots = buckets.slots_per_bucket()
   var tree: [Size; max_nodes] = [0; max_nodes]
+  search(buckets, homes, edit tree[..root_count * (1 + slots * (1 + slots * (1 + slots)))])
+}
+
+// Searches as far as the tree has room for. It's stored level by level, as a heap is, so a node
+// needs no link to its parent.
+inline fn search<B: Searchable>(buckets: B, homes: (Size, Size), edit tree: [Size]) -> Chain? {
+  (slots, node_count) = (buckets.slots_per_bucket(), tree.size)
   (tree[0], tree[1]) = homes
   for node in 0..node_count {
     // Asking for all the children before reading any lets their cache misses overlap.

@@ -4,6 +4,7 @@
 // from its first home. And since waiting for memory is most of a call's time, a tag is stored in
 // its first home whenever that has room, so that most calls read just one bucket.
 
+import hint
 import ./bucket { Entry, Outcome }
 import ./chain { Chain, Place, Searchable }
 import ./compact_bucket { CompactBucket, Key, slot_count }
@@ -16,8 +17,11 @@ const min_buckets = 1 << (64 - key_bits)
 
 pub const min_slots = min_buckets * slot_count
 
-// How many tags `get_pack` asks the memory for before it reads any of their buckets.
-const group_size = 32
+// How many tags `get_pack` asks the memory for before it reads any of their buckets. The
+// processor overlaps a few lookups by itself, so a smaller group than `min_group_size` gains
+// nothing.
+const group_size = 128
+const min_group_size = 8
 
 pub type CompactBuckets { pub readonly scrambler: Scrambler, pub list: List<CompactBucket> }
   where list.size >= min_buckets, list.size % 2 == 0
@@ -32,16 +36,21 @@ pub fn CompactBuckets.new(slots: Size, seed: u64) -> CompactBuckets {
   CompactBuckets { scrambler: Scrambler(seed), list: List.filled(count, CompactBucket.new()) }
 }
 
-pub inline fn CompactBuckets.first_home(self, tag: u64) -> Home {
+pub fn CompactBuckets.first_home(self, tag: u64) -> Home {
+  claim result.bucket < @list.size
+
   hash = @scrambler.hash(tag)
-  key = Key { check: u32.wrap(hash <<% 1), rest: u16.wrap(hash >> 31) }
+  key = Key { check: u32.wrap(hash), rest: u16.wrap(hash >> 31) & ~1 }
   Home { bucket: scaled(hash, @list.size), key }
 }
 
 // The numbers of a tag's two buckets add up to one that its check decides, so either gives the
 // other. That sum is odd and the count of buckets is even, so the two are never the same.
-pub inline fn CompactBuckets.opposite(self, home: Home) -> Home {
-  sum = scaled(u64(home.key.check | 1) << 32, @list.size) | 1
+pub fn CompactBuckets.opposite(self, home: Home) -> Home {
+  require home.bucket < @list.size
+  claim result.bucket < @list.size
+
+  sum = scaled(u64(home.key.check) << 32, @list.size) | 1
   other = sum - home.bucket
   Home { bucket: if other < 0 { other + @list.size } else { other }, key: home.key.moved() }
 }
@@ -50,13 +59,32 @@ pub inline fn CompactBuckets.opposite(self, home: Home) -> Home {
 pub fn CompactBuckets.tag_at(self, home: Home) -> u64 {
   first = if home.key.is_away() { @opposite(home) } else { home }
   (lowest_hash, _) = u64(first.bucket).div_wide(0, u64(@list.size))
-  low_bits = (u64(first.key.rest) << 31) | u64(first.key.check >> 1)
+  low_bits = (u64(first.key.rest) << 31) | u64(first.key.check)
   @scrambler.tag(lowest_hash +% ((low_bits -% lowest_hash) & ((1 << key_bits) - 1)))
 }
 
+// The processor can only wait for as many lookups at once as fit in its window of instructions, so
+// the path to a tag in its first home is kept as short as it can be.
 pub inline fn CompactBuckets.get(self, tag: u64) -> u32? {
-  place = try @find(@first_home(tag))
-  @list[place.bucket].runner(place.slot)
+  first = @first_home(tag)
+  one = @list[first.bucket]
+  found = one.candidates(first.key.check)
+  if found != 0 {
+    slot = found.trailing_zeros()
+    if one.key(slot).rest == first.key.rest { return one.runner(slot) }
+  } else {
+    if not one.is_marked(first.key) { return none }
+    second = @opposite(first)
+    other = @list[second.bucket]
+    found_away = other.candidates(second.key.check)
+    if found_away == 0 { return none }
+    slot = found_away.trailing_zeros()
+    if other.key(slot).rest == second.key.rest { return other.runner(slot) }
+  }
+
+  // Another tag has the same check.
+  hint.cold_path()
+  @plain_get(tag)
 }
 
 pub fn CompactBuckets.get_pack(self, tags: [u64], edit runners: [u32?]) {
@@ -64,32 +92,92 @@ pub fn CompactBuckets.get_pack(self, tags: [u64], edit runners: [u32?]) {
 
   for start in 0..tags.size by group_size {
     end = min(start + group_size, tags.size)
-    for tag in tags[start..end] {
-      first = @first_home(tag)
-      @list.prefetch(first.bucket)
-      @list.prefetch(@opposite(first).bucket)
-    }
-
-    for at in start..end { runners[at] = @get(tags[at]) }
+    @get_group(tags[start..end], edit runners[start..end])
   }
 }
 
-pub fn CompactBuckets.put(edit self, entry: Entry) -> Outcome {
+// Each pass asks the memory for what the next one reads, and none has a branch that's hard to
+// predict.
+simd fn CompactBuckets.get_group(self, tags: [u64], edit runners: [u32?]) {
+  require runners.size == tags.size, tags.size <= group_size
+
+  if tags.size < min_group_size {
+    for at, tag in tags { runners[at] = @get(tag) }
+    return
+  }
+
+  var homes: [Home; group_size] = [Home { bucket: 0, key: Key { check: 0, rest: 0 } }; group_size]
+  for at, tag in tags {
+    homes[at] = @first_home(tag)
+    @list[homes[at].bucket].prefetch()
+  }
+
+  for at in 0..tags.size {
+    homes[at] = @likely_home(homes[at])
+    @list[homes[at].bucket].prefetch()
+  }
+
+  for at in 0..tags.size {
+    home = homes[at]
+    one = @list[home.bucket]
+    found = one.candidates(home.key.check)
+
+    // A stray gets the last slot, and what's read there is thrown away.
+    slot = (found | (1 << (slot_count - 1))).trailing_zeros()
+    runner = one.runner(slot)
+    runners[at] = if found != 0 { runner } else { none }
+
+    // The product tests for a candidate with the wrong rest by one branch, which is seldom taken.
+    if u64(one.key(slot).rest ^ home.key.rest) * u64(found) != 0 {
+      hint.cold_path()
+      runners[at] = @plain_get(tags[at])
+    }
+  }
+}
+
+// If this home has no entry with the tag's check, then neither home has the tag.
+inline fn CompactBuckets.likely_home(self, first: Home) -> Home {
+  (one, second) = (@list[first.bucket], @opposite(first))
+  is_away = (one.candidates(first.key.check) == 0) & one.is_marked(first.key)
+  key = Key { check: first.key.check, rest: first.key.rest | u16(is_away) }
+  Home { bucket: if is_away { second.bucket } else { first.bucket }, key }
+}
+
+fn CompactBuckets.plain_get(self, tag: u64) -> u32? {
+  hint.no_inline()
+  place = try @find(@first_home(tag))
+  @list[place.bucket].runner(place.slot)
+}
+
+pub inline fn CompactBuckets.put(edit self, entry: Entry) -> Outcome {
   first = @first_home(entry.tag)
+
+  // Most insertions end here, having read one bucket.
+  edit one = @list[first.bucket]
+  if one.is_open() and one.candidates(first.key.check) == 0 {
+    one.push(first.key, entry.runner)
+    return :added
+  }
+
+  @put_anywhere(first, entry.runner)
+}
+
+fn CompactBuckets.put_anywhere(edit self, first: Home, runner: u32) -> Outcome {
+  hint.no_inline()
   if @find(first) is some(place) {
-    @list[place.bucket].set_runner(place.slot, entry.runner)
+    @list[place.bucket].set_runner(place.slot, runner)
     return :replaced
   }
 
   second = @opposite(first)
   if @list[first.bucket].has_room() {
-    @list[first.bucket].push(first.key, entry.runner)
+    @list[first.bucket].push(first.key, runner)
   } else if @list[second.bucket].has_room() {
     @list[first.bucket].mark(first.key)
-    @list[second.bucket].push(second.key, entry.runner)
+    @list[second.bucket].push(second.key, runner)
   } else {
     found = chain.find(self, (first.bucket, second.bucket)) else return :no_room
-    @apply(found, first, entry.runner)
+    @apply(found, first, runner)
   }
 
   :added
@@ -113,7 +201,7 @@ pub fn CompactBuckets.each_entry<E>(self, visit: fn(Entry) fails E) {
 pub CompactBuckets is Searchable {
   fn slots_per_bucket(self) -> Int { slot_count }
   fn has_room(self, at: Size) -> Bool { @list[at].has_room() }
-  fn prefetch(self, at: Size) { @list.prefetch(at) }
+  fn prefetch(self, at: Size) { @list[at].prefetch() }
 
   fn other_home(self, place: Place) -> Size {
     @opposite(Home { bucket: place.bucket, key: @list[place.bucket].key(place.slot) }).bucket

@@ -2,7 +2,7 @@
 // differ by four have the same check.
 pub fn tag_between(buckets: CompactBuckets, first: Size, second: Size, variant: Size) -> u64 {
   sum = (first + second) % min_buckets
-  key = Key { check: u32((sum << 15) + variant % 4 * 2), rest: u16(variant / 4) }
+  key = Key { check: u32((sum << 15) + variant % 4), rest: u16(variant / 4 * 2) }
   buckets.tag_at(Home { bucket: first, key })
 }
 
@@ -61,9 +61,9 @@ test "a lookup ignores every bucket but the tag's homes" (tag: u64) {
   for home in [first, second] { buckets.list[home.bucket] = CompactBucket.new() }
   buckets.list[first.bucket].mark(first.key)
 
-  var runners: [u32?; 1] = [some(9)]
-  buckets.get_pack([tag], edit runners)
-  expect buckets.get(tag) is none and runners[0] is none
+  var runners: [u32?; min_group_size] = [some(9); min_group_size]
+  buckets.get_pack([tag; min_group_size], edit runners)
+  expect buckets.get(tag) is none and runners.all(found => found is none)
 }
 
 test "a chain has up to four moves, and each moved tag is still found" {
@@ -83,6 +83,18 @@ test "a chain has up to four moves, and each moved tag is still found" {
   put_in_both(edit buckets, edit model, newcomer, 99)
   expect model.has(newcomer) == (length <= 4)
   expect_same(buckets, model)
+}
+
+test "a pack of any size gets each tag's runner, and none for each stray" {
+  var buckets = CompactBuckets(min_slots, seed: 0), model = Map<u64, u32>()
+  rivals = List.filled_by(20, variant => tag_between(buckets, 2, 5, variant))
+  for at, tag in rivals { put_in_both(edit buckets, edit model, tag, u32(at)) }
+
+  // The answers start out wrong, to show that every one is written.
+  pack = List.filled_by(each(0, 1, 7, 8, 128, 129, 136, 300), at => rivals[at % rivals.size])
+  var runners = List<u32?>.filled(pack.size, 999)
+  buckets.get_pack(pack, edit runners)
+  expect runners == pack.map(tag => model.get(tag))
 }
 
 // Buckets that are odd and even by turns, and far enough apart that their tags get different marks.
@@ -120,6 +132,7 @@ test "crowded buckets behave like a Map" (seed: u64, steps: List<Step>) {
     buckets.get_pack(crowd, edit runners)
     for at, tag in crowd {
       expect buckets.get(tag) == model.get(tag) and runners[at] == model.get(tag)
+      expect buckets.plain_get(tag) == model.get(tag)
     }
   }
 

@@ -6,13 +6,13 @@ pub const slot_count = 6
 pub type Slot = Int where 0 <= it < slot_count
 
 // A search compares the checks of all the slots at once, and only looks at the rest of a key whose
-// check matches. The lowest bit of a check says that the entry is away from its first home.
+// check matches. The lowest bit of the rest says that the entry is away from its first home.
 pub data Key { check: u32, rest: u16 }
 
-pub inline fn Key.is_away(self) -> Bool { @check & 1 == 1 }
+pub inline fn Key.is_away(self) -> Bool { @rest & 1 == 1 }
 
 // The same tag's key in its other home.
-pub inline fn Key.moved(self) -> Key { Key { check: @check ^ 1, rest: @rest } }
+pub inline fn Key.moved(self) -> Key { Key { check: @check, rest: @rest ^ 1 } }
 
 // These are bytes, and not fields, so that one vector of 32 can be loaded over the six checks.
 pub type CompactBucket { bytes: [u8; 64] = [0; 64] }
@@ -32,6 +32,12 @@ pub inline fn CompactBucket.is_used(self, slot: Slot) -> Bool { (@flags() >> slo
 pub spec fn CompactBucket.size(self) -> Int { (@flags() & all_used).count_ones() }
 
 pub inline fn CompactBucket.has_room(self) -> Bool { @flags() & all_used != all_used }
+
+// It has room, and none of its own tags has ever been stored elsewhere.
+pub inline fn CompactBucket.is_open(self) -> Bool { @flags() < all_used }
+
+// A bucket starts on a cache line. A list's own `prefetch` doesn't know that, and asks twice.
+pub inline fn CompactBucket.prefetch(self) { @bytes.prefetch(0) }
 
 pub inline fn CompactBucket.key(self, slot: Slot) -> Key {
   Key { check: @bytes.load_le32(checks_at + 4 * slot), rest: @bytes.load_le16(rests_at + 2 * slot) }

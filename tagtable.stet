@@ -60,7 +60,7 @@ pub fn TagTable.get_pack(self, tags: [Tag], edit runners: [Runner?]) {
 
 // Gives a tag to a runner, in place of any runner who had it. Only a new tag can be refused, and
 // then the table is left as it was.
-pub fn TagTable.insert(edit self, tag: Tag, runner: Runner) fails Full {
+pub inline fn TagTable.insert(edit self, tag: Tag, runner: Runner) fails Full {
   claim never allocates
   claim terminates
   tested claim if fails { identical(self, old self) }

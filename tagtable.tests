@@ -210,7 +210,9 @@ test "a large table stashes, refuses and is rebuilt as a small one is" {
   insert_in_both(edit tags, edit model, rivals[17], 17)
   expect tags.size == 17
   expect_same(tags, model)
-  expect_same(tags.rebuilt(45, seed: 0), model)
+
+  // With the same seed, these tags would crowd a small table too.
+  expect_same(tags.rebuilt(45, seed: 1), model)
 }
 
 test "a refusal names the tag" {

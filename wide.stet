@@ -76,7 +76,9 @@ simd fn WideBuckets.get_group(self, tags: [u64], edit runners: [u32?]) {
   var has_unused = false
   for lane in 0..lanes { has_unused |= lowest[lane] == unused_tag }
   if has_unused {
-    for at, tag in tags { runners[at] = @plain_get(tag) }
+    for at, tag in tags {
+      if tag == unused_tag { runners[at] = @plain_get(tag) }
+    }
   }
 }
 
