@@ -58,8 +58,8 @@ pub inline fn runner_in_either(first: Bucket, second: Bucket, tag: u64) -> u32? 
   // A stray gets the slot after the last. What's read there is in the bucket, and is thrown away.
   found &= (1 << slot_count) - 1
   slot = (found | (1 << slot_count)).trailing_zeros()
-  (in_first, in_second) = (first.runner(slot), second.runner(slot))
-  runner = if first.word(slot) == tag { in_first } else { in_second }
+  home = if first.word(slot) == tag { first } else { second }
+  runner = home.runner(slot)
   if found != 0 { runner } else { none }
 }
 
