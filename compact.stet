@@ -17,10 +17,10 @@ const min_buckets = 1 << (64 - key_bits)
 
 pub const min_slots = min_buckets * slot_count
 
-// How many tags `get_pack` asks the memory for before it reads any of their buckets. The
-// processor overlaps a few lookups by itself, so a smaller group than `min_group_size` gains
-// nothing.
+// How many tags `get_pack` asks the memory for before it reads any of their buckets.
 const group_size = 128
+
+// The processor overlaps fewer lookups than this by itself.
 const min_group_size = 8
 
 pub type CompactBuckets { pub readonly scrambler: Scrambler, pub list: List<CompactBucket> }
@@ -36,6 +36,8 @@ pub fn CompactBuckets.new(slots: Size, seed: u64) -> CompactBuckets {
   CompactBuckets { scrambler: Scrambler(seed), list: List.filled(count, CompactBucket.new()) }
 }
 
+// This and `opposite` aren't `inline`, so that their claims take guards out of a caller's loop.
+// They are small enough to be inlined anyway.
 pub fn CompactBuckets.first_home(self, tag: u64) -> Home {
   claim result.bucket < @list.size
 
@@ -49,6 +51,7 @@ pub fn CompactBuckets.first_home(self, tag: u64) -> Home {
 pub fn CompactBuckets.opposite(self, home: Home) -> Home {
   require home.bucket < @list.size
   claim result.bucket < @list.size
+  claim result.bucket != home.bucket
 
   sum = scaled(u64(home.key.check) << 32, @list.size) | 1
   other = sum - home.bucket

@@ -49,6 +49,11 @@ pub inline fn CompactBucket.runner(self, slot: Slot) -> u32 {
 
 // Returns a mask with a bit for each used slot that has this check.
 pub inline fn CompactBucket.candidates(self, check: u32) -> u32 {
+  claim result < 1 << slot_count
+  claim every slot in 0..slot_count {
+    ((result >> slot) & 1 == 1) == (@is_used(slot) and @key(slot).check == check)
+  }
+
   var found: u32 = 0
   for lane in 0..8 {
     found |= if @bytes.load_le32(checks_at + 4 * lane) == check { u32(1) << lane } else { 0 }

@@ -63,7 +63,7 @@ pub fn TagTable.get_pack(self, tags: [Tag], edit runners: [Runner?]) {
 pub inline fn TagTable.insert(edit self, tag: Tag, runner: Runner) fails Full {
   claim never allocates
   claim terminates
-  tested claim if fails { identical(self, old self) }
+  claim if fails { identical(self, old self) }
   tested claim if fails { @get(tag) is none }
   tested claim if succeeds and (old self).is_valid() { @is_valid() and @get(tag) == runner }
 
@@ -86,7 +86,7 @@ pub inline fn TagTable.insert(edit self, tag: Tag, runner: Runner) fails Full {
 pub fn TagTable.remove(edit self, tag: Tag) -> Runner? {
   claim never allocates
   claim terminates
-  tested claim if result is none { identical(self, old self) }
+  claim if result is none { identical(self, old self) }
   tested claim result == old @get(tag)
   tested claim if (old self).is_valid() { @is_valid() and @get(tag) is none }
 

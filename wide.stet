@@ -141,8 +141,8 @@ fn WideBuckets.plain_get(self, tag: u64) -> u32? {
 }
 
 inline fn WideBuckets.find(self, tag: u64, homes: (Size, Size)) -> Place? {
-  // Both homes are always read, so that their cache misses overlap. A tag is about as likely to be
-  // in one as in the other, so the choice between them is arithmetic, and not a branch.
+  // A tag is about as likely to be in one home as in the other, so the choice between them is
+  // arithmetic, and not a branch.
   (first, second) = homes
   in_first = @list[first].matches(tag)
   in_either = in_first | @list[second].matches(tag)
