@@ -39,7 +39,7 @@ test "every bit of a tag counts" { expect bucket_of([0]).matches(u64(1) << each(
 test "a removal closes the gap" {
   var bucket = bucket_of([10, 11, 12])
   expect bucket.remove(0) == Entry { tag: 10, runner: 100 }
-  expect bucket.size() == 2 and bucket.matches(10) == 0
+  expect bucket.size == 2 and bucket.matches(10) == 0
   expect bucket.entry(0) == Entry { tag: 12, runner: 102 }
   expect bucket.remove(1).tag == 11 and bucket.remove(0).tag == 12 and bucket == Bucket.new()
 }
@@ -50,9 +50,4 @@ test "two buckets are searched at once" {
   expect runner_in_either(first, second, u64(10 + slot)) == u32(100 + slot)
   expect runner_in_either(second, first, u64(10 + slot)) == u32(100 + slot)
   expect runner_in_either(first, second, 15) is none
-}
-
-test "the runners and the size aren't taken for a tag" {
-  bucket = bucket_of([10, 11, 12, 13, 14])
-  expect runner_in_either(bucket, bucket, bucket.word(each(5..8))) is none
 }

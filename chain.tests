@@ -20,7 +20,7 @@ fn corridor(path: [Size], slot: Int) -> WideBuckets {
 }
 
 fn sorted_entries(buckets: [Bucket]) -> List<Entry> {
-  entries = buckets.flat_map(one => List.filled_by(one.size(), slot => one.entry(slot)))
+  entries = buckets.flat_map(one => List.filled_by(one.size, slot => one.entry(slot)))
   entries.sorted_by(entry => entry.tag)
 }
 

@@ -52,7 +52,7 @@ pub fn TagTable.get_pack(self, tags: [Tag], edit runners: [Runner?]) {
   tested claim every at, tag in tags { runners[at] == @get(tag) }
 
   @buckets.get_pack(tags, edit runners)
-  if @stash.size() == 0 { return }
+  if @stash.size == 0 { return }
   for at, tag in tags {
     if @stash.find(tag) is some(slot) { runners[at] = @stash.entry(slot).runner }
   }
@@ -110,11 +110,11 @@ pub fn TagTable.rebuilt(self, capacity: Size, seed: u64) -> TagTable fails Full 
 
 fn TagTable.each_entry<E>(self, visit: fn(Entry) fails E) {
   @buckets.each_entry(visit)
-  for slot in 0..@stash.size() { visit(@stash.entry(slot)) }
+  for slot in 0..@stash.size { visit(@stash.entry(slot)) }
 }
 
 inline fn TagTable.stashed(self, tag: Tag) -> bucket.Slot? {
-  if @stash.size() == 0 { return none }
+  if @stash.size == 0 { return none }
   hint.cold_path()
   @search_stash(tag)
 }
@@ -147,9 +147,9 @@ fn TagTable.add_to_stash(edit self, entry: Entry) -> Bool {
 // Each entry is just where a lookup of its tag ends, so it's in a home or the stash, and no tag is
 // stored twice.
 spec fn TagTable.is_valid(self) -> Bool {
-  @size == @buckets.entry_count() + @stash.size()
+  @size == @buckets.entry_count() + @stash.size
     and @buckets.is_valid()
-    and every slot in 0..@stash.size() {
+    and every slot in 0..@stash.size {
       @stash.find(@stash.entry(slot).tag) == slot and @buckets.get(@stash.entry(slot).tag) is none
     }
 }

@@ -7,7 +7,7 @@ fn TagTable.stored(self) -> List<Entry> {
   entries
 }
 
-fn TagTable.stash_size(self) -> Int { @stash.size() }
+fn TagTable.stash_size(self) -> Int { @stash.size }
 
 // The table stores just what the model does, once each, and finds all of it.
 fn expect_same(tags: TagTable, model: Map<Tag, Runner>) {

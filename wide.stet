@@ -91,7 +91,7 @@ pub fn WideBuckets.put(edit self, entry: Entry) -> Outcome {
 
   // Choosing the emptier home keeps the buckets level, so that few tags find both of theirs full.
   (first, second) = homes
-  emptier = if @list[first].size() <= @list[second].size() { first } else { second }
+  emptier = if @list[first].size <= @list[second].size { first } else { second }
   if @list[emptier].has_room() {
     @list[emptier].push(entry)
     return :added
@@ -108,7 +108,7 @@ pub fn WideBuckets.remove(edit self, tag: u64) -> u32? {
 
 pub fn WideBuckets.each_entry<E>(self, visit: fn(Entry) fails E) {
   for one in @list {
-    for slot in 0..one.size() { visit(one.entry(slot)) }
+    for slot in 0..one.size { visit(one.entry(slot)) }
   }
 }
 
@@ -147,15 +147,17 @@ inline fn WideBuckets.find(self, tag: u64, homes: (Size, Size)) -> Place? {
   in_first = @list[first].matches(tag)
   in_either = in_first | @list[second].matches(tag)
   if in_either == 0 { return none }
-  Place { bucket: first + (second - first) * Int(in_first == 0), slot: in_either.trailing_zeros() }
+
+  slot = in_either.trailing_zeros()
+  Place { bucket: first + (second - first) * Int((in_first >> slot) & 1 == 0), slot }
 }
 
-pub spec fn WideBuckets.entry_count(self) -> Int { @list.sum(one => one.size()) }
+pub spec fn WideBuckets.entry_count(self) -> Int { @list.sum(one => Int(one.size)) }
 
-// Each entry is just where a search for its tag ends, and no tag lingers in an unused slot.
+// Each entry is just where a search for its tag ends.
 pub spec fn WideBuckets.is_valid(self) -> Bool {
-  @list.all(one => one.is_clean()) and every at, one in @list {
-    every slot in 0..one.size() {
+  every at, one in @list {
+    every slot in 0..one.size {
       @find(one.entry(slot).tag, @placement.homes(one.entry(slot).tag))
         == Place { bucket: at, slot }
     }

@@ -13,7 +13,6 @@ test "the fast lookups agree with the plain one" (seed: u64, stored: [u64], stra
   for at, tag in stored { _ = buckets.put(Entry { tag, runner: u32(at) }) }
   for tag in stored.first_items(2) { _ = buckets.remove(tag) }
 
-  // Small numbers are among the strays, since runners and sizes share a vector with the tags.
   asked =
     stored + strays + List.filled_by(8, at => u64(at)) + List.filled_by(6, at => u64(at) << 32)
   var runners = List<u32?>.filled(asked.size, 999)
