@@ -1,7 +1,7 @@
 # Notes
 
 ## Open questions
-- **How wide is a tag?** SPEC.md doesn't say. A tag is any 64-bit number and a runner's number is any 32-bit one, so five entries fill a cache line. A reader that reports 96-bit codes has to pass the 64 bits that tell its tags apart. Storing all 96 would leave room for three entries in a bucket.
+- **How wide is a tag?** SPEC.md doesn't say. A tag is any 64-bit number and a runner's number is any 32-bit one, so five entries fill a cache line, or six in a large table, which needn't store all of a tag. A reader that reports 96-bit codes has to pass the 64 bits that tell its tags apart. Storing all 96 would leave room for three whole entries in a bucket.
 - **Should a full table grow by itself?** It doesn't, since that would stall one call for as long as it takes to move every tag. It refuses the insertion, and the caller chooses when to rebuild.
 
 ## Rules that must always hold
@@ -9,12 +9,12 @@
 2. A stray tag, or one that was removed, is never taken for a runner.
 3. No tag is stored twice.
 4. An insertion that finds no room says so, and leaves the table exactly as it was.
-5. A lookup reads two buckets of one cache line each and the stash, and nothing else, however full the table is.
+5. A lookup reads at most two buckets of one cache line each and the stash, and nothing else, however full the table is.
 6. A lookup allocates no memory.
 7. A table can be filled to nine-tenths of its slots, barring rare bad luck with the hash, which another seed mends.
 
 ## Other rules
-- A table has ten slots for each nine tags of its capacity, rounded up, and at least ten. So a capacity of 0 still takes a few tags.
+- A table has ten slots for each nine tags of its capacity, rounded up, and at least ten. So a capacity of 0 still takes a few tags. A large table may have up to ten slots more than `slot_count` says, since its buckets come in pairs of twelve slots.
 - `capacity` isn't a limit. Insertions succeed for as long as they find room.
 - Several tags may have the same runner.
 - Changing the runner of a tag that's present never fails, even in a full table.

@@ -1,7 +1,7 @@
 // A cuckoo hash table from race tags to runner numbers.
 //
-// A lookup reads the tag's two buckets, each the size of a cache line, and one small stash. It does
-// no more than that however full the table is, and it never allocates.
+// A lookup reads at most the tag's two buckets, each the size of a cache line, and one small stash,
+// however full the table is. It never allocates.
 
 pub module
 
@@ -29,7 +29,8 @@ pub fn TagTable.new(capacity: Size, seed: u64 = 0) -> TagTable {
   TagTable { buckets: Buckets(slots, seed), stash: Bucket.new(), slots, size: 0 }
 }
 
-// How many tags the buckets would hold if every slot were used. It doesn't count the stash.
+// How many tags the buckets would hold if every slot were used. It doesn't count the stash, or the
+// few slots that round off a large table's last buckets.
 pub fn TagTable.slot_count(self) -> Int { @slots }
 
 // Returns the runner who has this tag, or none for a stray.
@@ -42,8 +43,8 @@ pub inline fn TagTable.get(self, tag: Tag) -> Runner? {
   @buckets.get(tag)
 }
 
-// Looks up a whole pack of tags, and sets `runners[i]` to `get(tags[i])`. In a table too large for
-// the cache this is faster than calling `get` for each, since it waits for many buckets at once.
+// Looks up a whole pack of tags, and sets `runners[i]` to `get(tags[i])`. This is faster than
+// calling `get` for each, most of all in a large table, where it waits for many buckets at once.
 pub fn TagTable.get_pack(self, tags: [Tag], edit runners: [Runner?]) {
   require runners.size == tags.size
   claim never allocates
