@@ -72,10 +72,10 @@ These are means from bench/load.stet, on one core of a shared Xeon server, with 
 |-|-|-|
 | 50,000 tags, in 0.7 MB | A mat read, by `get` | 8 to 10 ns |
 | | The same, by `get_pack` in packs of 1 to 100 | 6 to 8 ns |
-| 4 million tags, in 47 MB | An insertion, while it's filled | 50 to 60 ns |
-| | A random lookup, by `get` | 33 to 38 ns |
-| | The same, by `get_pack` | 16 to 19 ns |
-| | A removal, a replacement or a change of runner | 70 to 90 ns |
+| 4 million tags, in 47 MB | An insertion, while it's filled | 40 to 60 ns |
+| | A random lookup, by `get` | 28 to 38 ns |
+| | The same, by `get_pack` | 14 to 19 ns |
+| | A removal, a replacement or a change of runner | 60 to 90 ns |
 
 ## What's proved, and what's tested
 

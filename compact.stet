@@ -4,7 +4,6 @@
 // from its first home. And since waiting for memory is most of a call's time, a tag is stored in
 // its first home whenever that has room, so that most calls read just one bucket.
 
-import hint
 import ./bucket { Entry, Outcome }
 import ./chain { Chain, Place, Searchable }
 import ./compact_bucket { CompactBucket, Key, slot_count }
@@ -86,7 +85,6 @@ pub inline fn CompactBuckets.get(self, tag: u64) -> u32? {
   }
 
   // Another tag has the same check.
-  hint.cold_path()
   @plain_get(tag)
 }
 
@@ -132,7 +130,6 @@ simd fn CompactBuckets.get_group(self, tags: [u64], edit runners: [u32?]) {
 
     // The product tests for a candidate with the wrong rest by one branch, which is seldom taken.
     if u64(one.key(slot).rest ^ home.key.rest) * u64(found) != 0 {
-      hint.cold_path()
       runners[at] = @plain_get(tags[at])
     }
   }
@@ -147,7 +144,6 @@ inline fn CompactBuckets.likely_home(self, first: Home) -> Home {
 }
 
 fn CompactBuckets.plain_get(self, tag: u64) -> u32? {
-  hint.no_inline()
   place = try @find(@first_home(tag))
   @list[place.bucket].runner(place.slot)
 }
@@ -166,7 +162,6 @@ pub inline fn CompactBuckets.put(edit self, entry: Entry) -> Outcome {
 }
 
 fn CompactBuckets.put_anywhere(edit self, first: Home, runner: u32) -> Outcome {
-  hint.no_inline()
   if @find(first) is some(place) {
     @list[place.bucket].set_runner(place.slot, runner)
     return :replaced

@@ -5,7 +5,6 @@
 
 pub module
 
-import hint
 import ./bucket { Bucket, Entry }
 import ./buckets { Buckets }
 
@@ -115,19 +114,11 @@ fn TagTable.each_entry<E>(self, visit: fn(Entry) fails E) {
 }
 
 inline fn TagTable.stashed(self, tag: Tag) -> bucket.Slot? {
-  if @stash.size == 0 { return none }
-  hint.cold_path()
-  @search_stash(tag)
-}
-
-fn TagTable.search_stash(self, tag: Tag) -> bucket.Slot? {
-  hint.no_inline()
-  @stash.find(tag)
+  if @stash.size == 0 { none } else { @stash.find(tag) }
 }
 
 // Returns false, with nothing changed, if the stash is full and none of its tags can leave.
 fn TagTable.add_to_stash(edit self, entry: Entry) -> Bool {
-  hint.no_inline()
   if @stash.has_room() {
     @stash.push(entry)
     return true

@@ -1,7 +1,6 @@
 // The buckets of a table that's small enough to stay in the cache. They store whole tags, five to a
 // bucket. A lookup reads both of a tag's homes, which is quicker here than a branch between them.
 
-import hint
 import ./bucket { Bucket, Entry, Outcome, runner_in_either, slot_count, unused_tag }
 import ./chain { Chain, Place, Searchable }
 import ./placement { Placement }
@@ -19,10 +18,7 @@ pub fn WideBuckets.new(slots: Size, seed: u64) -> WideBuckets {
 }
 
 pub inline fn WideBuckets.get(self, tag: u64) -> u32? {
-  if tag == unused_tag {
-    hint.cold_path()
-    return @plain_get(tag)
-  }
+  if tag == unused_tag { return @plain_get(tag) }
 
   (first, second) = @homes(tag)
   runner_in_either(first, second, tag)
@@ -135,7 +131,6 @@ pub fn WideBuckets.apply(edit self, found: Chain, entry: Entry) {
 }
 
 fn WideBuckets.plain_get(self, tag: u64) -> u32? {
-  hint.no_inline()
   place = try @find(tag, @placement.homes(tag))
   @list[place.bucket].entry(place.slot).runner
 }

@@ -2,5 +2,5 @@
 # Fills tables of each kind with many patterns of tags, and compares large ones with a Map.
 set -e
 
-stet build test/large/main.stet -o tmp/large
+stet build checks/large.stet -o tmp/large
 timeout 300 tmp/large
