@@ -35,3 +35,40 @@ fn inverse_of(odd: u64) -> u64 {
   for _ in 0..5 { inverse *%= 2 -% odd *% inverse }
   inverse
 }
+
+// No two tags have the same hash, since the hash gives back the tag.
+pub proof fn hash_is_undone(scrambler: Scrambler, tag: u64) {
+  claim scrambler.tag(scrambler.hash(tag)) == tag
+
+  keyed = fold(tag) ^ scrambler.key
+  product_is_undone(fold(keyed *% first_multiplier), last_multiplier, last_inverse)
+  fold_is_undone(keyed *% first_multiplier)
+  product_is_undone(keyed, first_multiplier, first_inverse)
+  prove keyed ^ scrambler.key == fold(tag)
+  fold_is_undone(tag)
+}
+
+// Every number is some tag's hash.
+pub proof fn tag_is_undone(scrambler: Scrambler, hash: u64) {
+  claim scrambler.hash(scrambler.tag(hash)) == hash
+
+  keyed = fold(hash *% last_inverse) *% first_inverse
+  fold_is_undone(keyed ^ scrambler.key)
+  prove (keyed ^ scrambler.key) ^ scrambler.key == keyed
+  product_is_undone(fold(hash *% last_inverse), first_inverse, first_multiplier)
+  fold_is_undone(hash *% last_inverse)
+  product_is_undone(hash, last_inverse, last_multiplier)
+}
+
+proof fn fold_is_undone(bits: u64) { claim fold(fold(bits)) == bits }
+
+proof fn product_is_undone(bits: u64, factor: u64, inverse: u64) {
+  require factor *% inverse == 1
+  claim bits *% factor *% inverse == bits
+
+  word = 1 << 64
+  (lost, excess) = (bits * factor / word, factor * inverse / word)
+  prove bits *% factor == bits * factor - lost * word
+  prove factor * inverse == excess * word + 1
+  prove (bits *% factor) * inverse == bits + (bits * excess - lost * inverse) * word
+}
