@@ -4,6 +4,8 @@
 // from its first home. And since waiting for memory is most of a call's time, a tag is stored in
 // its first home whenever that has room, so that most calls read just one bucket.
 
+part proofs/compact
+
 import ./bucket { Entry, Outcome }
 import ./chain { Chain, Place, Searchable }
 import ./compact_bucket { CompactBucket, Key, slot_count }
@@ -39,6 +41,7 @@ pub fn CompactBuckets.new(slots: Size, seed: u64) -> CompactBuckets {
 // They are small enough to be inlined anyway.
 pub fn CompactBuckets.first_home(self, tag: u64) -> Home {
   claim result.bucket < @list.size
+  claim not result.key.is_away()
 
   hash = @scrambler.hash(tag)
   key = Key { check: u32.wrap(hash), rest: u16.wrap(hash >> 31) & ~1 }
@@ -51,6 +54,7 @@ pub fn CompactBuckets.opposite(self, home: Home) -> Home {
   require home.bucket < @list.size
   claim result.bucket < @list.size
   claim result.bucket != home.bucket
+  claim result.key == home.key.moved()
 
   sum = scaled(u64(home.key.check) << 32, @list.size) | 1
   other = sum - home.bucket
@@ -59,6 +63,8 @@ pub fn CompactBuckets.opposite(self, home: Home) -> Home {
 
 // Undoes `first_home` and `opposite`.
 pub fn CompactBuckets.tag_at(self, home: Home) -> u64 {
+  require home.bucket < @list.size
+
   first = if home.key.is_away() { @opposite(home) } else { home }
   (lowest_hash, _) = u64(first.bucket).div_wide(0, u64(@list.size))
   low_bits = (u64(first.key.rest) << 31) | u64(first.key.check)
