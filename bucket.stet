@@ -43,6 +43,12 @@ pub inline fn Bucket.matches(self, tag: u64) -> u32 {
 }
 
 pub inline fn Bucket.find(self, tag: u64) -> Slot? {
+  claim if result is some(slot) {
+    slot < @size and @tags[slot] == tag and @runner_of(tag) == @runners[slot]
+  } else {
+    @runner_of(tag) is none
+  }
+
   found = @matches(tag)
   if found == 0 { none } else { found.trailing_zeros() }
 }
@@ -52,6 +58,10 @@ pub inline fn Bucket.find(self, tag: u64) -> Slot? {
 pub inline fn runner_in_either(first: Bucket, second: Bucket, tag: u64) -> u32? {
   claim if tag != unused_tag {
     (result is none) == (first.matches(tag) == 0 and second.matches(tag) == 0)
+  }
+
+  claim if tag != unused_tag and (first.runner_of(tag) is none or second.runner_of(tag) is none) {
+    result == (first.runner_of(tag) else second.runner_of(tag))
   }
 
   // One vector holds four of a bucket's tags. If none of those matches, only the last slot can.
@@ -72,14 +82,37 @@ pub inline fn Bucket.entry(self, slot: Slot) -> Entry {
 }
 
 pub inline fn Bucket.set(edit self, slot: Slot, entry: Entry) {
+  spec was = old self
+
   require slot < @size
+  claim @size == was.size
+  claim if was.has_no_repeats() and (was.tags[slot] == entry.tag or was.lacks(entry.tag)) {
+    @has_no_repeats() and every tag: u64 {
+      @runner_of(tag)
+        == if tag == entry.tag {
+          some(entry.runner)
+        } else if tag == was.tags[slot] {
+          none
+        } else {
+          was.runner_of(tag)
+        }
+    }
+  }
 
   @tags[slot] = entry.tag
   @runners[slot] = entry.runner
 }
 
 pub inline fn Bucket.push(edit self, entry: Entry) {
+  spec was = old self
+
   require @has_room()
+  claim @size == was.size + 1
+  claim if was.has_no_repeats() and was.lacks(entry.tag) {
+    @has_no_repeats() and every tag: u64 {
+      @runner_of(tag) == if tag == entry.tag { some(entry.runner) } else { was.runner_of(tag) }
+    }
+  }
 
   @size += 1
   @set(@size - 1, entry)
@@ -87,11 +120,40 @@ pub inline fn Bucket.push(edit self, entry: Entry) {
 
 // The last entry moves into the gap, and its slot is cleared.
 pub fn Bucket.remove(edit self, slot: Slot) -> Entry {
+  spec was = old self
+
   require slot < @size
+  claim @size == was.size - 1 and result == was.entry(slot)
+  claim if was.has_no_repeats() {
+    @has_no_repeats() and every tag: u64 {
+      @runner_of(tag) == if tag == result.tag { none } else { was.runner_of(tag) }
+    }
+  }
 
   removed = @entry(slot)
   @set(slot, @entry(@size - 1))
   @set(@size - 1, Entry { tag: unused_tag, runner: 0 })
   @size -= 1
   removed
+}
+
+// The plainest search, in whose terms the claims say what a bucket holds.
+pub spec fn Bucket.runner_of(self, tag: u64) -> u32? {
+  opaque
+
+  for slot in 0..slot_count {
+    if slot < @size and @tags[slot] == tag { return @runners[slot] }
+  }
+
+  none
+}
+
+pub spec fn Bucket.lacks(self, tag: u64) -> Bool { @runner_of(tag) is none }
+
+pub spec fn Bucket.has_no_repeats(self) -> Bool {
+  opaque
+
+  every slot in 0..slot_count {
+    every earlier in 0..slot { slot >= @size or @tags[earlier] != @tags[slot] }
+  }
 }
