@@ -1,6 +1,8 @@
 // A bucket that holds six entries in one cache line, by storing 48 bits for each tag in place
 // of 64. compact.stet works out the rest from where the bucket is.
 
+part proofs/compact_bucket
+
 pub const slot_count = 6
 
 pub type Slot = Int where 0 <= it < slot_count
@@ -34,7 +36,13 @@ pub spec fn CompactBucket.size(self) -> Int { (@flags() & all_used).count_ones()
 pub inline fn CompactBucket.has_room(self) -> Bool { @flags() & all_used != all_used }
 
 // It has room, and none of its own tags has ever been stored elsewhere.
-pub inline fn CompactBucket.is_open(self) -> Bool { @flags() < all_used }
+pub inline fn CompactBucket.is_open(self) -> Bool {
+  claim if result {
+    @has_room() and every key: Key { not @has_mark(key) }
+  }
+
+  @flags() < all_used
+}
 
 // A bucket starts on a cache line. A list's own `prefetch` doesn't know that, and asks twice.
 pub inline fn CompactBucket.prefetch(self) { @bytes.prefetch(0) }
@@ -63,8 +71,19 @@ pub inline fn CompactBucket.candidates(self, check: u32) -> u32 {
 }
 
 pub inline fn CompactBucket.find(self, key: Key) -> Slot? {
+  claim if result is some(slot) { @has_at(slot, key) } else { @lacks(key) }
+
   var left = @candidates(key.check)
   while left != 0 {
+    invariant left < 1 << slot_count
+    invariant every slot in 0..slot_count {
+      if (left >> slot) & 1 == 1 {
+        @is_used(slot) and @key(slot).check == key.check
+      } else {
+        not @has_at(slot, key)
+      }
+    }
+
     slot = left.trailing_zeros()
     if @key(slot).rest == key.rest { return slot }
     left &= left - 1
@@ -74,37 +93,132 @@ pub inline fn CompactBucket.find(self, key: Key) -> Slot? {
 }
 
 pub inline fn CompactBucket.set_runner(edit self, slot: Slot, runner: u32) {
+  spec was = old self
+
+  claim @flags() == was.flags() and @differs_only_at(was, slot)
+  claim @key(slot) == was.key(slot) and @runner(slot) == runner
+
   @bytes.store_le32(runners_at + 4 * slot, runner)
 }
 
 pub inline fn CompactBucket.set(edit self, slot: Slot, key: Key, runner: u32) {
+  claim @flags() == (old self).flags() and @differs_only_at(old self, slot)
+  claim @key(slot) == key and @runner(slot) == runner
+
   @bytes.store_le32(checks_at + 4 * slot, key.check)
   @bytes.store_le16(rests_at + 2 * slot, key.rest)
   @set_runner(slot, runner)
 }
 
 pub inline fn CompactBucket.push(edit self, key: Key, runner: u32) {
+  spec was = old self
+
   require @has_room()
+  claim @size() == was.size() + 1 and @keeps_marks_of(was)
+  claim if was.has_no_repeats() and was.lacks(key) {
+    @has_no_repeats() and every other: Key {
+      @runner_of(other) == if other == key { some(runner) } else { was.runner_of(other) }
+    }
+  }
 
   flags = @flags()
   @set((~flags).trailing_zeros(), key, runner)
   @set_flags(flags | (flags + 1))
+  proof slot_is_changed(was, self, (~flags).trailing_zeros())
 }
 
 pub inline fn CompactBucket.remove(edit self, slot: Slot) -> u32 {
+  spec was = old self
+
+  proved require @is_used(slot)
+  claim @size() == was.size() - 1 and @keeps_marks_of(was) and result == was.runner(slot)
+  claim if was.has_no_repeats() {
+    @has_no_repeats() and every other: Key {
+      @runner_of(other) == if other == was.key(slot) { none } else { was.runner_of(other) }
+    }
+  }
+
   @set_flags(@flags() & ~(u32(1) << slot))
+  proof slot_is_changed(was, self, slot)
   @runner(slot)
 }
 
 // A bucket is marked when a tag that has it as its first home is stored in its second. A tag has
 // one of sixteen marks, so a search for a tag whose mark is missing can skip the second home. Marks
 // are never taken off, since tags share them. A stale one only costs that second look.
-pub inline fn CompactBucket.mark(edit self, key: Key) { @set_flags(@flags() | mark_of(key)) }
+pub inline fn CompactBucket.mark(edit self, key: Key) {
+  spec was = old self
 
-pub inline fn CompactBucket.is_marked(self, key: Key) -> Bool { @flags() & mark_of(key) != 0 }
+  claim @has_mark(key) and @keeps_marks_of(was)
+  claim @size() == was.size() and @has_no_repeats() == was.has_no_repeats()
+  claim every other: Key { @runner_of(other) == was.runner_of(other) }
+  claim every slot in 0..slot_count {
+    @is_used(slot) == was.is_used(slot) and @key(slot) == was.key(slot)
+  }
+
+  @set_flags(@flags() | mark_of(key))
+}
+
+pub inline fn CompactBucket.is_marked(self, key: Key) -> Bool {
+  claim result == @has_mark(key)
+
+  @flags() & mark_of(key) != 0
+}
 
 inline fn mark_of(key: Key) -> u32 { u32(1) << Int((key.check >> 27) | 16) }
 
 inline fn CompactBucket.flags(self) -> u32 { @bytes.load_le32(flags_at) }
 
-inline fn CompactBucket.set_flags(edit self, flags: u32) { @bytes.store_le32(flags_at, flags) }
+inline fn CompactBucket.set_flags(edit self, flags: u32) {
+  claim @flags() == flags
+  claim every slot in 0..slot_count { @is_same_at(old self, slot) }
+
+  @bytes.store_le32(flags_at, flags)
+}
+
+// The plainest search, in whose terms the claims say what a bucket holds.
+pub spec fn CompactBucket.runner_of(self, key: Key) -> u32? {
+  opaque
+
+  for slot in 0..slot_count {
+    if @has_at(slot, key) { return @runner(slot) }
+  }
+
+  none
+}
+
+pub spec fn CompactBucket.lacks(self, key: Key) -> Bool { @runner_of(key) is none }
+
+pub spec fn CompactBucket.has_at(self, slot: Slot, key: Key) -> Bool {
+  @is_used(slot) and @key(slot) == key
+}
+
+pub spec fn CompactBucket.has_no_repeats(self) -> Bool {
+  opaque
+
+  every slot in 0..slot_count {
+    every earlier in 0..slot { not (@is_used(slot) and @has_at(earlier, @key(slot))) }
+  }
+}
+
+pub spec fn CompactBucket.has_mark(self, key: Key) -> Bool {
+  opaque
+
+  @flags() & mark_of(key) != 0
+}
+
+pub spec fn CompactBucket.keeps_marks_of(self, was: CompactBucket) -> Bool {
+  every key: Key {
+    if was.has_mark(key) { @has_mark(key) }
+  }
+}
+
+spec fn CompactBucket.is_same_at(self, was: CompactBucket, slot: Slot) -> Bool {
+  @key(slot) == was.key(slot) and @runner(slot) == was.runner(slot)
+}
+
+spec fn CompactBucket.differs_only_at(self, was: CompactBucket, changed: Slot) -> Bool {
+  every slot in 0..slot_count {
+    slot == changed or (@is_used(slot) == was.is_used(slot) and @is_same_at(was, slot))
+  }
+}
