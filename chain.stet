@@ -3,6 +3,8 @@
 // The search only reads. Nothing moves until a whole chain has been found, so a search that fails
 // has nothing to undo.
 
+part proofs/chain
+
 const max_moves = 4
 
 // The search is over a tree of full buckets. Its two roots are the new tag's homes, and a node's
@@ -17,11 +19,20 @@ pub data Place { bucket: Size, slot: Size }
 // What the search has to know about a list of buckets.
 pub trait Searchable {
   slots_per_bucket(self) -> Int
+
   has_room(self, at: Size) -> Bool
+    claim result == not @is_full(at)
+
   prefetch(self, at: Size)
 
   // Where the entry at this place would go if it were moved.
   other_home(self, place: Place) -> Size
+    claim result == @destination(place.bucket, place.slot)
+
+  // The same answers for claims to use, which are defined for any numbers.
+  spec bucket_count(self) -> Int
+  spec is_full(self, at: Int) -> Bool
+  spec destination(self, at: Int, slot: Int) -> Int
 }
 
 // The entry at `moves[0]` goes to the bucket `end`, which has room. Each later one takes the place
@@ -37,6 +48,10 @@ pub type Chain {
 // The search keeps no set of visited buckets. A chain that passed through a bucket twice would move
 // the wrong entry, but it has a shortcut, and a breadth-first search finds that first.
 pub fn find<B: Searchable>(buckets: B, homes: (Size, Size)) -> Chain? {
+  proved require buckets.is_full(homes.0), buckets.is_full(homes.1)
+  claim never panics
+  claim if result is some(found) { found.makes_room(buckets, homes) }
+
   // One move is nearly always enough, and it isn't worth clearing a whole tree for that.
   var roots: [Size; root_count] = [0; root_count]
   if search(buckets, homes, edit roots) is some(chain) { return chain }
@@ -49,19 +64,31 @@ pub fn find<B: Searchable>(buckets: B, homes: (Size, Size)) -> Chain? {
 // Searches as far as the tree has room for. It's stored level by level, as a heap is, so a node
 // needs no link to its parent.
 inline fn search<B: Searchable>(buckets: B, homes: (Size, Size), edit tree: [Size]) -> Chain? {
+  proved require buckets.is_full(homes.0), buckets.is_full(homes.1)
+  proved require root_count <= tree.size <= nodes_within(max_moves - 1, buckets.slots_per_bucket())
+  claim never panics
+  claim if result is some(found) { found.makes_room(buckets, homes) }
+
   (slots, node_count) = (buckets.slots_per_bucket(), tree.size)
   (tree[0], tree[1]) = homes
   for node in 0..node_count {
+    invariant has_searched(buckets, homes, tree, root_count + node * slots)
+
     // Asking for all the children before reading any lets their cache misses overlap.
     var children: [Size; max_slots] = [0; max_slots]
     for slot in 0..slots {
+      invariant every done in 0..slot { children[done] == buckets.destination(tree[node], done) }
+
       children[slot] = buckets.other_home(Place { bucket: tree[node], slot })
       buckets.prefetch(children[slot])
     }
 
     for slot in 0..slots {
+      invariant has_searched(buckets, homes, tree, root_count + node * slots + slot)
+
       (child, to) = (root_count + node * slots + slot, children[slot])
-      if buckets.has_room(to) { return trace_back(tree, slots, child, to) }
+      proof child_is_a_destination(buckets, homes, node, slot)
+      if buckets.has_room(to) { return trace_back(buckets, tree, child, to) }
       if child < node_count { tree[child] = to }
     }
   }
@@ -70,10 +97,29 @@ inline fn search<B: Searchable>(buckets: B, homes: (Size, Size), edit tree: [Siz
 }
 
 // Follows the tree from `leaf`, the node for the bucket `end`, up to its root.
-inline fn trace_back(tree: [Size], slots: Int, leaf: Size, end: Size) -> Chain {
+inline fn trace_back<B: Searchable>(buckets: B, tree: [Size], leaf: Size, end: Size) -> Chain {
+  spec homes = (tree[0], tree[1])
+
+  proved require root_count <= tree.size <= nodes_within(max_moves - 1, buckets.slots_per_bucket())
+  proved require root_count <= leaf < root_count + tree.size * buckets.slots_per_bucket()
+  proved require has_searched(buckets, homes, tree, leaf)
+  proved require end == bucket_at(buckets, homes, leaf), not buckets.is_full(end)
+  claim never panics
+  claim result.makes_room(buckets, homes)
+
+  slots = buckets.slots_per_bucket()
   var chain = Chain { moves: [Place { bucket: 0, slot: 0 }; max_moves], size: 0, end }
   var node = leaf
   while node >= root_count {
+    invariant 0 <= node <= leaf and node < nodes_within(max_moves - chain.size, slots)
+    invariant chain.end == end and chain.is_sound(buckets)
+    invariant chain.bucket(chain.size) == bucket_at(buckets, homes, node)
+    invariant is_first_visit(buckets, homes, node)
+    invariant every step in 0..chain.size {
+      every earlier in 0..node + 1 { bucket_at(buckets, homes, earlier) != chain.bucket(step) }
+    }
+
+    proof parent_is_first_visit(buckets, homes, node)
     parent = (node - root_count) / slots
     chain.moves[chain.size] = Place { bucket: tree[parent], slot: (node - root_count) % slots }
     chain.size += 1
@@ -81,4 +127,24 @@ inline fn trace_back(tree: [Size], slots: Int, leaf: Size, end: Size) -> Chain {
   }
 
   chain
+}
+
+// The chain's buckets, counted from its end.
+pub spec fn Chain.bucket(self, step: Int) -> Int {
+  if 1 <= step <= @size { @moves[step - 1].bucket } else { @end }
+}
+
+// Each move takes an entry from a full bucket to its other home, and no bucket comes up twice.
+pub spec fn Chain.is_sound<B: Searchable>(self, buckets: B) -> Bool {
+  @end < buckets.bucket_count() and not buckets.is_full(@end) and every step in 0..@size {
+    from = @moves[step]
+    buckets.is_full(from.bucket)
+      and from.slot < buckets.slots_per_bucket()
+      and buckets.destination(from.bucket, from.slot) == @bucket(step)
+      and every other in 0..step { @moves[other].bucket != from.bucket }
+  }
+}
+
+pub spec fn Chain.makes_room<B: Searchable>(self, buckets: B, homes: (Size, Size)) -> Bool {
+  @is_sound(buckets) and @size > 0 and (@bucket(@size) == homes.0 or @bucket(@size) == homes.1)
 }

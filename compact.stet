@@ -210,6 +210,18 @@ pub CompactBuckets is Searchable {
   fn other_home(self, place: Place) -> Size {
     @opposite(Home { bucket: place.bucket, key: @list[place.bucket].key(place.slot) }).bucket
   }
+
+  spec fn bucket_count(self) -> Int { @list.size }
+  spec fn is_full(self, at: Int) -> Bool { 0 <= at < @list.size and not @list[at].has_room() }
+
+  spec fn destination(self, at: Int, slot: Int) -> Int {
+    opaque
+
+    claim 0 <= result < @list.size
+
+    if not (0 <= at < @list.size and 0 <= slot < slot_count) { return 0 }
+    @opposite(Home { bucket: at, key: @list[at].key(slot) }).bucket
+  }
 }
 
 // Stores the tag that the chain was found for. The buckets mustn't have changed since the search.

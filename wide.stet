@@ -116,6 +116,18 @@ pub WideBuckets is Searchable {
   fn other_home(self, place: Place) -> Size {
     @placement.other_home(@list[place.bucket].entry(place.slot).tag, place.bucket)
   }
+
+  spec fn bucket_count(self) -> Int { @list.size }
+  spec fn is_full(self, at: Int) -> Bool { 0 <= at < @list.size and not @list[at].has_room() }
+
+  spec fn destination(self, at: Int, slot: Int) -> Int {
+    opaque
+
+    claim 0 <= result < @list.size
+
+    if not (0 <= at < @list.size and 0 <= slot < slot_count) { return 0 }
+    @placement.other_home(@list[at].tags[slot], at)
+  }
 }
 
 // Stores the entry that the chain was found for. The buckets mustn't have changed since the search.
