@@ -1,6 +1,8 @@
 // The buckets of a table that's small enough to stay in the cache. They store whole tags, five to a
 // bucket. A lookup reads both of a tag's homes, which is quicker here than a branch between them.
 
+part proofs/wide
+
 import ./bucket { Bucket, Entry, Outcome, runner_in_either, slot_count, unused_tag }
 import ./chain { Chain, Place, Searchable }
 import ./placement { Placement }
@@ -13,11 +15,16 @@ pub type WideBuckets { pub placement: Placement, pub list: List<Bucket> }
   where list.size == placement.bucket_count()
 
 pub fn WideBuckets.new(slots: Size, seed: u64) -> WideBuckets {
+  claim result.is_valid() and result.entry_count() == 0
+  claim every tag: u64 { result.runner_of(tag) is none }
+
   placement = Placement(half: slots.ceil_div(2 * slot_count), seed)
   WideBuckets { placement, list: List.filled(placement.bucket_count(), Bucket.new()) }
 }
 
 pub inline fn WideBuckets.get(self, tag: u64) -> u32? {
+  claim if @is_valid() { result == @runner_of(tag) }
+
   if tag == unused_tag { return @plain_get(tag) }
 
   (first, second) = @homes(tag)
@@ -33,8 +40,15 @@ fn WideBuckets.homes(self, tag: u64) -> (read Bucket, read Bucket) {
 
 pub fn WideBuckets.get_pack(self, tags: [u64], edit runners: [u32?]) {
   require runners.size == tags.size
+  claim if @is_valid() {
+    every at, tag in tags { runners[at] == @runner_of(tag) }
+  }
 
   for start in 0..tags.size by group_size {
+    invariant if @is_valid() {
+      every at in 0..start { runners[at] == @runner_of(tags[at]) }
+    }
+
     end = min(start + group_size, tags.size)
     @get_group(tags[start..end], edit runners[start..end])
   }
@@ -44,6 +58,9 @@ pub fn WideBuckets.get_pack(self, tags: [u64], edit runners: [u32?]) {
 // each, so that the processor can overlap many of them.
 simd fn WideBuckets.get_group(self, tags: [u64], edit runners: [u32?]) {
   require runners.size == tags.size, tags.size <= group_size
+  claim if @is_valid() {
+    every at, tag in tags { runners[at] == @runner_of(tag) }
+  }
 
   if tags.size < lanes {
     for at, tag in tags { runners[at] = @get(tag) }
@@ -52,7 +69,17 @@ simd fn WideBuckets.get_group(self, tags: [u64], edit runners: [u32?]) {
 
   var firsts: [u32; group_size] = [0; group_size], seconds: [u32; group_size] = [0; group_size]
   var lowest: [u64; lanes] = [u64.max_value(); lanes]
+  spec var done = 0
   for next in 0..tags.size by lanes {
+    invariant done == min(next, tags.size)
+    invariant every at in 0..done {
+      @placement.homes(tags[at]) == (Int(firsts[at]), Int(seconds[at]))
+    }
+
+    invariant every at in 0..done {
+      tags[at] != unused_tag or any lane in 0..lanes { lowest[lane] == unused_tag }
+    }
+
     // The last row overlaps the one before it, so that no tags are left over.
     start = min(next, tags.size - lanes)
     var row: [u64; lanes] = [0; lanes]
@@ -62,23 +89,52 @@ simd fn WideBuckets.get_group(self, tags: [u64], edit runners: [u32?]) {
       (first, second) = @placement.homes(row[lane])
       (firsts[start + lane], seconds[start + lane]) = (u32(first), u32(second))
     }
+
+    spec done = start + lanes
   }
 
   for at, tag in tags {
+    invariant if @is_valid() {
+      every earlier in 0..at {
+        tags[earlier] == unused_tag or runners[earlier] == @runner_of(tags[earlier])
+      }
+    }
+
     runners[at] = runner_in_either(@list[firsts[at]], @list[seconds[at]], tag)
   }
 
   // Testing for this tag in the loop above would cost every other one a branch.
   var has_unused = false
-  for lane in 0..lanes { has_unused |= lowest[lane] == unused_tag }
+  for lane in 0..lanes {
+    invariant has_unused or every earlier in 0..lane { lowest[earlier] != unused_tag }
+
+    has_unused |= lowest[lane] == unused_tag
+  }
+
   if has_unused {
     for at, tag in tags {
+      invariant if @is_valid() {
+        every other in 0..tags.size {
+          (other >= at and tags[other] == unused_tag) or runners[other] == @runner_of(tags[other])
+        }
+      }
+
       if tag == unused_tag { runners[at] = @plain_get(tag) }
     }
   }
 }
 
 pub fn WideBuckets.put(edit self, entry: Entry) -> Outcome {
+  spec was = old self
+
+  claim never panics
+  claim @entry_count() == was.entry_count() + Int(result is :added)
+  claim (result is :replaced) == (was.runner_of(entry.tag) is not none)
+  claim if result is :no_room { identical(self, was) and @has_full_homes(entry.tag) }
+  claim if result is not :no_room and was.is_valid() {
+    @is_valid() and @is_update_of(was, entry.tag, entry.runner)
+  }
+
   homes = @placement.homes(entry.tag)
   if @find(entry.tag, homes) is some(place) {
     @list[place.bucket].set(place.slot, entry)
@@ -98,6 +154,14 @@ pub fn WideBuckets.put(edit self, entry: Entry) -> Outcome {
 }
 
 pub fn WideBuckets.remove(edit self, tag: u64) -> u32? {
+  spec was = old self
+
+  claim never panics
+  claim if was.is_valid() { result == was.runner_of(tag) }
+  claim @entry_count() == was.entry_count() - Int(result is not none)
+  claim if result is none { identical(self, was) }
+  claim if was.is_valid() { @is_valid() and @is_update_of(was, tag, none) }
+
   place = try @find(tag, @placement.homes(tag))
   @list[place.bucket].remove(place.slot).runner
 }
@@ -132,22 +196,69 @@ pub WideBuckets is Searchable {
 
 // Stores the entry that the chain was found for. The buckets mustn't have changed since the search.
 pub fn WideBuckets.apply(edit self, found: Chain, entry: Entry) {
+  spec was = old self
+  spec is_new = was.is_valid() and was.runner_of(entry.tag) is none
+
+  proved require found.makes_room(self, @placement.homes(entry.tag))
+  claim never panics
+  claim @entry_count() == was.entry_count() + 1
+  claim if is_new { @is_valid() and @is_update_of(was, entry.tag, entry.runner) }
+
   var carried = entry
-  for place in reverse found.moves[..found.size] {
+  for step, place in reverse found.moves[..found.size] {
+    invariant @placement == was.placement and @entry_count() == was.entry_count()
+
+    // The rest of the chain is as the search saw it.
+    invariant @list[found.end] == was.list[found.end]
+    invariant every later in 0..step {
+      @list[found.moves[later].bucket] == was.list[found.moves[later].bucket]
+    }
+
+    // The buckets hold everything but the entry that's being carried to one of its homes.
+    invariant if is_new {
+      @is_valid() and @runner_of(carried.tag) is none and @is_home(carried.tag, found.bucket(step))
+    }
+
+    invariant if is_new {
+      every tag: u64 { @runner_with(carried, tag) == was.runner_with(entry, tag) }
+    }
+
+    spec before = self
     displaced = @list[place.bucket].entry(place.slot)
     @list[place.bucket].set(place.slot, carried)
+    proof if is_new {
+      entry_is_displaced(before, self, place.bucket, carried, displaced)
+    }
+
     carried = displaced
   }
 
+  spec before = self
   @list[found.end].push(carried)
+  proof if is_new {
+    tag_is_updated(before, self, found.end, carried.tag, carried.runner)
+  }
 }
 
 fn WideBuckets.plain_get(self, tag: u64) -> u32? {
+  claim if @is_valid() { result == @runner_of(tag) }
+
   place = try @find(tag, @placement.homes(tag))
   @list[place.bucket].entry(place.slot).runner
 }
 
 inline fn WideBuckets.find(self, tag: u64, homes: (Size, Size)) -> Place? {
+  proved require homes == @placement.homes(tag)
+  claim if result is some(place) {
+    one = @list[place.bucket]
+    @is_home(tag, place.bucket)
+      and place.slot < one.size
+      and one.tags[place.slot] == tag
+      and one.runner_of(tag) == one.runners[place.slot]
+  } else {
+    @runner_of(tag) is none
+  }
+
   // A tag is about as likely to be in one home as in the other, so the choice between them is
   // arithmetic, and not a branch.
   (first, second) = homes
@@ -161,12 +272,38 @@ inline fn WideBuckets.find(self, tag: u64, homes: (Size, Size)) -> Place? {
 
 pub spec fn WideBuckets.entry_count(self) -> Int { @list.sum(one => Int(one.size)) }
 
-// Each entry is just where a search for its tag ends.
+// The plainest search, in whose terms the claims say what the buckets hold.
+pub spec fn WideBuckets.runner_of(self, tag: u64) -> u32? {
+  opaque
+
+  (first, second) = @placement.homes(tag)
+  @list[first].runner_of(tag) else @list[second].runner_of(tag)
+}
+
+// Each tag that's stored is in just one slot, of just one of its homes.
 pub spec fn WideBuckets.is_valid(self) -> Bool {
+  opaque
+
   every at, one in @list {
-    every slot in 0..one.size {
-      @find(one.entry(slot).tag, @placement.homes(one.entry(slot).tag))
-        == Place { bucket: at, slot }
+    one.has_no_repeats() and every tag: u64 {
+      one.lacks(tag) or (@is_home(tag, at) and @list[@placement.other_home(tag, at)].lacks(tag))
     }
+  }
+}
+
+pub spec fn WideBuckets.has_full_homes(self, tag: u64) -> Bool {
+  (first, second) = @placement.homes(tag)
+  @is_full(first) and @is_full(second)
+}
+
+spec fn WideBuckets.is_home(self, tag: u64, at: Int) -> Bool {
+  (first, second) = @placement.homes(tag)
+  at == first or at == second
+}
+
+// This tag now gives this runner, and every other tag gives what it did.
+spec fn WideBuckets.is_update_of(self, was: WideBuckets, tag: u64, runner: u32?) -> Bool {
+  every other: u64 {
+    @runner_of(other) == if other == tag { runner } else { was.runner_of(other) }
   }
 }
