@@ -32,6 +32,8 @@ pub data Home { bucket: Size, key: Key }
 
 pub fn CompactBuckets.new(slots: Size, seed: u64) -> CompactBuckets {
   require slots >= min_slots
+  claim result.is_valid() and result.entry_count() == 0
+  claim every tag: u64 { result.runner_of(tag) is none }
 
   count = 2 * slots.ceil_div(2 * slot_count)
   CompactBuckets { scrambler: Scrambler(seed), list: List.filled(count, CompactBucket.new()) }
@@ -74,6 +76,9 @@ pub fn CompactBuckets.tag_at(self, home: Home) -> u64 {
 // The processor can only wait for as many lookups at once as fit in its window of instructions, so
 // the path to a tag in its first home is kept as short as it can be.
 pub inline fn CompactBuckets.get(self, tag: u64) -> u32? {
+  claim if @is_valid() { result == @runner_of(tag) }
+
+  proof tag_is_in_one_home(self, tag)
   first = @first_home(tag)
   one = @list[first.bucket]
   found = one.candidates(first.key.check)
@@ -96,8 +101,15 @@ pub inline fn CompactBuckets.get(self, tag: u64) -> u32? {
 
 pub fn CompactBuckets.get_pack(self, tags: [u64], edit runners: [u32?]) {
   require runners.size == tags.size
+  claim if @is_valid() {
+    every at, tag in tags { runners[at] == @runner_of(tag) }
+  }
 
   for start in 0..tags.size by group_size {
+    invariant if @is_valid() {
+      every at in 0..start { runners[at] == @runner_of(tags[at]) }
+    }
+
     end = min(start + group_size, tags.size)
     @get_group(tags[start..end], edit runners[start..end])
   }
@@ -107,6 +119,9 @@ pub fn CompactBuckets.get_pack(self, tags: [u64], edit runners: [u32?]) {
 // predict.
 simd fn CompactBuckets.get_group(self, tags: [u64], edit runners: [u32?]) {
   require runners.size == tags.size, tags.size <= group_size
+  claim if @is_valid() {
+    every at, tag in tags { runners[at] == @runner_of(tag) }
+  }
 
   if tags.size < min_group_size {
     for at, tag in tags { runners[at] = @get(tag) }
@@ -115,29 +130,45 @@ simd fn CompactBuckets.get_group(self, tags: [u64], edit runners: [u32?]) {
 
   var homes: [Home; group_size] = [Home { bucket: 0, key: Key { check: 0, rest: 0 } }; group_size]
   for at, tag in tags {
+    invariant every done in 0..at { homes[done] == @first_home(tags[done]) }
+
     homes[at] = @first_home(tag)
     @list[homes[at].bucket].prefetch()
   }
 
   for at in 0..tags.size {
+    invariant every done in 0..at { @is_settled_by(tags[done], homes[done]) }
+    invariant every later in at..tags.size { homes[later] == @first_home(tags[later]) }
+
+    proof likely_home_settles(self, tags[at])
     homes[at] = @likely_home(homes[at])
     @list[homes[at].bucket].prefetch()
   }
 
   for at in 0..tags.size {
+    invariant if @is_valid() {
+      every done in 0..at { runners[done] == @runner_of(tags[done]) }
+    }
+
     home = homes[at]
+    prove @is_settled_by(tags[at], home)
     one = @list[home.bucket]
     found = one.candidates(home.key.check)
 
     // A stray gets the last slot, and what's read there is thrown away.
     slot = (found | (1 << (slot_count - 1))).trailing_zeros()
+    prove if found != 0 { slot == found.trailing_zeros() }
     runner = one.runner(slot)
     runners[at] = if found != 0 { runner } else { none }
+
+    proof product_is_zero(one.key(slot).rest, home.key.rest, found)
 
     // The product tests for a candidate with the wrong rest by one branch, which is seldom taken.
     if u64(one.key(slot).rest ^ home.key.rest) * u64(found) != 0 {
       runners[at] = @plain_get(tags[at])
     }
+
+    prove if @is_valid() { runners[at] == @runner_of(tags[at]) }
   }
 }
 
@@ -150,6 +181,9 @@ inline fn CompactBuckets.likely_home(self, first: Home) -> Home {
 }
 
 fn CompactBuckets.plain_get(self, tag: u64) -> u32? {
+  claim if @is_valid() { result == @runner_of(tag) }
+
+  proof tag_is_in_one_home(self, tag)
   place = try @find(@first_home(tag))
   @list[place.bucket].runner(place.slot)
 }
@@ -168,6 +202,8 @@ pub inline fn CompactBuckets.put(edit self, entry: Entry) -> Outcome {
 }
 
 fn CompactBuckets.put_anywhere(edit self, first: Home, runner: u32) -> Outcome {
+  proved require first.bucket < @list.size
+
   if @find(first) is some(place) {
     @list[place.bucket].set_runner(place.slot, runner)
     return :replaced
@@ -244,6 +280,15 @@ fn CompactBuckets.apply(edit self, found: Chain, first: Home, runner: u32) {
 }
 
 inline fn CompactBuckets.find(self, first: Home) -> Place? {
+  spec away = @opposite(first)
+
+  proved require first.bucket < @list.size
+  claim if result is some(place) {
+    @is_at(first, place) or @is_at(away, place)
+  } else {
+    @runner_at(first) is none and (@runner_at(away) is none or not @has_mark(first))
+  }
+
   if @list[first.bucket].find(first.key) is some(slot) {
     return Place { bucket: first.bucket, slot }
   }
@@ -262,14 +307,42 @@ inline fn scaled(hash: u64, count: Size) -> Size {
 
 pub spec fn CompactBuckets.entry_count(self) -> Int { @list.sum(one => one.size()) }
 
-// Each entry is just where a search for its key ends.
+// The plainest search, in whose terms the claims say what the buckets hold. It ignores the marks.
+pub spec fn CompactBuckets.runner_of(self, tag: u64) -> u32? {
+  opaque
+
+  @runner_at(@first_home(tag)) else @runner_at(@opposite(@first_home(tag)))
+}
+
+// Each key that's stored is in just one slot of its bucket, and belongs there.
 pub spec fn CompactBuckets.is_valid(self) -> Bool {
-  every at, one in @list {
-    every slot in 0..slot_count {
-      if one.is_used(slot) {
-        home = Home { bucket: at, key: one.key(slot) }
-        @find(if home.key.is_away() { @opposite(home) } else { home }) == Place { bucket: at, slot }
-      }
-    }
-  }
+  opaque
+
+  (every one in @list { one.has_no_repeats() })
+    and every home: Home { @runner_at(home) is none or @may_hold(home) }
+}
+
+// This is a home of the tag that it stands for, and that tag isn't in its other home. If this is
+// its second home, then the first has its mark.
+spec fn CompactBuckets.may_hold(self, home: Home) -> Bool {
+  opaque
+
+  home.bucket < @list.size
+    and @is_home(@tag_at(home), home)
+    and @runner_at(@opposite(home)) is none
+    and (not home.key.is_away() or @has_mark(@opposite(home)))
+}
+
+spec fn CompactBuckets.is_home(self, tag: u64, home: Home) -> Bool {
+  opaque
+
+  home == @first_home(tag) or home == @opposite(@first_home(tag))
+}
+
+spec fn CompactBuckets.runner_at(self, home: Home) -> u32? {
+  if home.bucket < @list.size { @list[home.bucket].runner_of(home.key) } else { none }
+}
+
+spec fn CompactBuckets.has_mark(self, first: Home) -> Bool {
+  first.bucket < @list.size and @list[first.bucket].has_mark(first.key)
 }

@@ -27,7 +27,12 @@ const flags_at = 60
 // The flags have a bit for each slot that's used, and their upper half has the marks.
 const all_used: u32 = (1 << slot_count) - 1
 
-pub fn CompactBucket.new() -> CompactBucket { CompactBucket {} }
+pub fn CompactBucket.new() -> CompactBucket {
+  claim result.size() == 0 and result.has_no_repeats()
+  claim every key: Key { result.lacks(key) }
+
+  CompactBucket {}
+}
 
 pub inline fn CompactBucket.is_used(self, slot: Slot) -> Bool { (@flags() >> slot) & 1 == 1 }
 
@@ -62,6 +67,16 @@ pub inline fn CompactBucket.candidates(self, check: u32) -> u32 {
     ((result >> slot) & 1 == 1) == (@is_used(slot) and @key(slot).check == check)
   }
 
+  claim every key: Key {
+    if key.check == check {
+      if result == 0 {
+        @lacks(key)
+      } else if @key(result.trailing_zeros()).rest == key.rest {
+        @runner_of(key) == @runner(result.trailing_zeros())
+      }
+    }
+  }
+
   var found: u32 = 0
   for lane in 0..8 {
     found |= if @bytes.load_le32(checks_at + 4 * lane) == check { u32(1) << lane } else { 0 }
@@ -71,7 +86,11 @@ pub inline fn CompactBucket.candidates(self, check: u32) -> u32 {
 }
 
 pub inline fn CompactBucket.find(self, key: Key) -> Slot? {
-  claim if result is some(slot) { @has_at(slot, key) } else { @lacks(key) }
+  claim if result is some(slot) {
+    @has_at(slot, key) and @runner_of(key) == @runner(slot)
+  } else {
+    @lacks(key)
+  }
 
   var left = @candidates(key.check)
   while left != 0 {

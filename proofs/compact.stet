@@ -43,3 +43,52 @@ proof fn key_settles_the_hash(hash: u64, lowest_hash: u64, key: Key) {
 
   claim lowest_hash +% ((low_bits -% lowest_hash) & ((1 << key_bits) - 1)) == hash
 }
+
+spec fn CompactBuckets.is_at(self, home: Home, place: Place) -> Bool {
+  place.bucket == home.bucket
+    and place.bucket < @list.size
+    and place.slot < slot_count
+    and @list[place.bucket].has_at(place.slot, home.key)
+    and @runner_at(home) == @list[place.bucket].runner(place.slot)
+}
+
+// This home gives the tag's answer, unless all it has with the tag's check are other tags.
+spec fn CompactBuckets.is_settled_by(self, tag: u64, home: Home) -> Bool {
+  opaque
+
+  home.bucket < @list.size
+    and if @is_valid() {
+      @runner_at(home) == @runner_of(tag)
+        or (@runner_at(home) is none and @list[home.bucket].candidates(home.key.check) != 0)
+    }
+}
+
+proof fn tag_is_in_one_home(buckets: CompactBuckets, tag: u64) {
+  spec first = buckets.first_home(tag)
+  spec second = buckets.opposite(first)
+
+  claim buckets.runner_of(tag) == (buckets.runner_at(first) else buckets.runner_at(second))
+  claim if buckets.is_valid() and buckets.runner_at(second) is not none {
+    buckets.runner_at(first) is none and buckets.has_mark(first)
+  }
+
+  opposite_is_undone(buckets, first)
+  prove if buckets.is_valid() and buckets.runner_at(second) is not none { buckets.may_hold(second) }
+}
+
+proof fn likely_home_settles(buckets: CompactBuckets, tag: u64) {
+  claim buckets.is_settled_by(tag, buckets.likely_home(buckets.first_home(tag)))
+
+  first = buckets.first_home(tag)
+  (one, second) = (buckets.list[first.bucket], buckets.opposite(first))
+  tag_is_in_one_home(buckets, tag)
+  prove first.key.rest | 1 == second.key.rest
+  is_away = one.candidates(first.key.check) == 0 and one.has_mark(first.key)
+  prove buckets.likely_home(first) == if is_away { second } else { first }
+}
+
+proof fn product_is_zero(stored: u16, wanted: u16, found: u32) {
+  claim (u64(stored ^ wanted) * u64(found) == 0) == (stored == wanted or found == 0)
+
+  product_grows(1, 1, stored ^ wanted, found)
+}
