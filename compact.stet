@@ -8,7 +8,7 @@ part proofs/compact
 
 import ./bucket { Entry, Outcome }
 import ./chain { Chain, Place, Searchable }
-import ./compact_bucket { CompactBucket, Key, slot_count }
+import ./compact_bucket { CompactBucket, Key, slot_count, slot_is_changed }
 import ./scrambler { Scrambler }
 
 // The hashes that share a first home are consecutive. With this many buckets there are at most 2^47
@@ -189,32 +189,56 @@ fn CompactBuckets.plain_get(self, tag: u64) -> u32? {
 }
 
 pub inline fn CompactBuckets.put(edit self, entry: Entry) -> Outcome {
+  spec was = old self
+
+  claim never panics
+  claim @is_result_of_put(was, entry, result)
+
   first = @first_home(entry.tag)
 
   // Most insertions end here, having read one bucket.
   edit one = @list[first.bucket]
   if one.is_open() and one.candidates(first.key.check) == 0 {
     one.push(first.key, entry.runner)
+    proof if was.is_valid() {
+      tag_is_in_one_home(was, entry.tag)
+      tag_is_updated(was, self, entry.tag, first, entry.runner)
+    }
+
     return :added
   }
 
+  proof homes_give_back_the_tag(self, entry.tag)
   @put_anywhere(first, entry.runner)
 }
 
 fn CompactBuckets.put_anywhere(edit self, first: Home, runner: u32) -> Outcome {
-  proved require first.bucket < @list.size
+  spec was = old self
+  spec tag = was.tag_at(first)
 
+  proved require first.bucket < @list.size and first == @first_home(tag)
+  claim never panics
+  claim @is_result_of_put(was, Entry { tag, runner }, result)
+
+  proof tag_is_in_one_home(self, tag)
   if @find(first) is some(place) {
     @list[place.bucket].set_runner(place.slot, runner)
+    proof if was.is_valid() {
+      slot_is_changed(was.list[place.bucket], @list[place.bucket], place.slot)
+      tag_is_updated(was, self, tag, was.home_at(place), runner)
+    }
+
     return :replaced
   }
 
   second = @opposite(first)
   if @list[first.bucket].has_room() {
     @list[first.bucket].push(first.key, runner)
+    proof if was.is_valid() { tag_is_updated(was, self, tag, first, runner) }
   } else if @list[second.bucket].has_room() {
     @list[first.bucket].mark(first.key)
     @list[second.bucket].push(second.key, runner)
+    proof if was.is_valid() { tag_is_updated(was, self, tag, second, runner) }
   } else {
     found = chain.find(self, (first.bucket, second.bucket)) else return :no_room
     @apply(found, first, runner)
@@ -224,8 +248,19 @@ fn CompactBuckets.put_anywhere(edit self, first: Home, runner: u32) -> Outcome {
 }
 
 pub fn CompactBuckets.remove(edit self, tag: u64) -> u32? {
+  spec was = old self
+
+  claim never panics
+  claim @entry_count() == was.entry_count() - Int(result is not none)
+  claim if result is none { identical(self, was) }
+  claim if was.is_valid() { result == was.runner_of(tag) }
+  claim if was.is_valid() { @is_valid() and @is_update_of(was, tag, none) }
+
+  proof tag_is_in_one_home(self, tag)
   place = try @find(@first_home(tag))
-  @list[place.bucket].remove(place.slot)
+  runner = @list[place.bucket].remove(place.slot)
+  proof if was.is_valid() { tag_is_updated(was, self, tag, was.home_at(place), none) }
+  runner
 }
 
 pub fn CompactBuckets.each_entry<E>(self, visit: fn(Entry) fails E) {
@@ -262,21 +297,71 @@ pub CompactBuckets is Searchable {
 
 // Stores the tag that the chain was found for. The buckets mustn't have changed since the search.
 fn CompactBuckets.apply(edit self, found: Chain, first: Home, runner: u32) {
+  spec was = old self
+  spec tag = was.tag_at(first)
+  spec is_new = was.is_valid() and was.runner_of(tag) is none
+
+  proved require first.bucket < @list.size and first == @first_home(tag)
+  proved require found.makes_room(self, (first.bucket, @opposite(first).bucket))
+  claim never panics
+  claim @entry_count() == was.entry_count() + 1
+  claim if is_new { @is_valid() and @is_update_of(was, tag, runner) }
+
   var key = first.key, carried = runner
+  spec var carried_tag = tag
   if found.moves[found.size - 1].bucket != first.bucket {
     @list[first.bucket].mark(key)
     key = key.moved()
   }
 
-  for place in reverse found.moves[..found.size] {
+  proof if is_new {
+    tag_is_in_one_home(was, tag)
+    tag_is_updated(was, self, tag, first, none)
+    tag_is_in_one_home(self, tag)
+  }
+
+  for step, place in reverse found.moves[..found.size] {
+    invariant @has_homes_of(was) and @entry_count() == was.entry_count()
+
+    // The rest of the chain is as the search saw it.
+    invariant @list[found.end].has_room()
+    invariant every later in 0..step {
+      from = found.moves[later]
+      @list[from.bucket].has_at(from.slot, was.home_at(from).key)
+    }
+
+    // The buckets hold everything but the entry that's being carried to one of its homes.
+    invariant if is_new {
+      @is_valid()
+        and @runner_of(carried_tag) is none
+        and @is_ready_for(carried_tag, Home { bucket: found.bucket(step), key })
+    }
+
+    invariant if is_new {
+      every other: u64 {
+        @runner_with(carried_tag, carried, other) == was.runner_with(tag, runner, other)
+      }
+    }
+
+    spec before = self
     edit one = @list[place.bucket]
     (displaced, its_runner) = (one.key(place.slot), one.runner(place.slot))
     one.set(place.slot, key, carried)
     if not displaced.is_away() { one.mark(displaced) }
+    proof if is_new {
+      entry_is_displaced(before, self, place, carried_tag, key, carried)
+      prove before.opposite(before.home_at(place)).bucket == found.bucket(step)
+    }
+
+    spec carried_tag = before.tag_at(before.home_at(place))
     (key, carried) = (displaced.moved(), its_runner)
   }
 
+  spec before = self
   @list[found.end].push(key, carried)
+  proof if is_new {
+    tag_is_updated(before, self, carried_tag, Home { bucket: found.end, key }, carried)
+  }
 }
 
 inline fn CompactBuckets.find(self, first: Home) -> Place? {
@@ -345,4 +430,32 @@ spec fn CompactBuckets.runner_at(self, home: Home) -> u32? {
 
 spec fn CompactBuckets.has_mark(self, first: Home) -> Bool {
   first.bucket < @list.size and @list[first.bucket].has_mark(first.key)
+}
+
+pub spec fn CompactBuckets.has_full_homes(self, tag: u64) -> Bool {
+  @is_full(@first_home(tag).bucket) and @is_full(@opposite(@first_home(tag)).bucket)
+}
+
+// This tag now gives this runner, and every other tag gives what it did.
+spec fn CompactBuckets.is_update_of(self, was: CompactBuckets, tag: u64, runner: u32?) -> Bool {
+  every other: u64 {
+    @runner_of(other) == if other == tag { runner } else { was.runner_of(other) }
+  }
+}
+
+spec fn CompactBuckets.is_result_of_put(
+  self,
+  was: CompactBuckets,
+  entry: Entry,
+  outcome: Outcome,
+) -> Bool {
+  if outcome is :no_room and not (identical(self, was) and @has_full_homes(entry.tag)) {
+    return false
+  }
+
+  @entry_count() == was.entry_count() + Int(outcome is :added)
+    and if was.is_valid() {
+      (outcome is :replaced) == (was.runner_of(entry.tag) is not none)
+        and (outcome is :no_room or (@is_valid() and @is_update_of(was, entry.tag, entry.runner)))
+    }
 }

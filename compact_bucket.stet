@@ -114,14 +114,16 @@ pub inline fn CompactBucket.find(self, key: Key) -> Slot? {
 pub inline fn CompactBucket.set_runner(edit self, slot: Slot, runner: u32) {
   spec was = old self
 
-  claim @flags() == was.flags() and @differs_only_at(was, slot)
+  claim @flags() == was.flags() and @differs_only_at(was, slot) and @keeps_marks_of(was)
   claim @key(slot) == was.key(slot) and @runner(slot) == runner
 
   @bytes.store_le32(runners_at + 4 * slot, runner)
 }
 
 pub inline fn CompactBucket.set(edit self, slot: Slot, key: Key, runner: u32) {
-  claim @flags() == (old self).flags() and @differs_only_at(old self, slot)
+  claim @flags() == (old self).flags()
+    and @differs_only_at(old self, slot)
+    and @keeps_marks_of(old self)
   claim @key(slot) == key and @runner(slot) == runner
 
   @bytes.store_le32(checks_at + 4 * slot, key.check)
@@ -169,10 +171,12 @@ pub inline fn CompactBucket.mark(edit self, key: Key) {
   spec was = old self
 
   claim @has_mark(key) and @keeps_marks_of(was)
-  claim @size() == was.size() and @has_no_repeats() == was.has_no_repeats()
+  claim @size() == was.size()
+    and @has_room() == was.has_room()
+    and @has_no_repeats() == was.has_no_repeats()
   claim every other: Key { @runner_of(other) == was.runner_of(other) }
   claim every slot in 0..slot_count {
-    @is_used(slot) == was.is_used(slot) and @key(slot) == was.key(slot)
+    @is_used(slot) == was.is_used(slot) and @is_same_at(was, slot)
   }
 
   @set_flags(@flags() | mark_of(key))
@@ -236,7 +240,7 @@ spec fn CompactBucket.is_same_at(self, was: CompactBucket, slot: Slot) -> Bool {
   @key(slot) == was.key(slot) and @runner(slot) == was.runner(slot)
 }
 
-spec fn CompactBucket.differs_only_at(self, was: CompactBucket, changed: Slot) -> Bool {
+pub spec fn CompactBucket.differs_only_at(self, was: CompactBucket, changed: Slot) -> Bool {
   every slot in 0..slot_count {
     slot == changed or (@is_used(slot) == was.is_used(slot) and @is_same_at(was, slot))
   }
