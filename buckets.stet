@@ -7,6 +7,9 @@ import ./wide { WideBuckets }
 pub type Buckets = wide(WideBuckets) | compact(CompactBuckets)
 
 pub fn Buckets.new(slots: Size, seed: u64) -> Buckets {
+  claim result.is_valid() and result.entry_count() == 0
+  claim every tag: u64 { result.runner_of(tag) is none }
+
   if slots < compact.min_slots {
     :wide(WideBuckets(slots, seed))
   } else {
@@ -52,6 +55,8 @@ pub fn Buckets.each_entry<E>(self, visit: fn(Entry) fails E) {
 }
 
 pub spec fn Buckets.entry_count(self) -> Int {
+  claim 0 <= result <= 1 << 51
+
   match self {
     :wide(buckets) => buckets.entry_count()
     :compact(buckets) => buckets.entry_count()
@@ -62,5 +67,19 @@ pub spec fn Buckets.is_valid(self) -> Bool {
   match self {
     :wide(buckets) => buckets.is_valid()
     :compact(buckets) => buckets.is_valid()
+  }
+}
+
+pub spec fn Buckets.runner_of(self, tag: u64) -> u32? {
+  match self {
+    :wide(buckets) => buckets.runner_of(tag)
+    :compact(buckets) => buckets.runner_of(tag)
+  }
+}
+
+pub spec fn Buckets.has_full_homes(self, tag: u64) -> Bool {
+  match self {
+    :wide(buckets) => buckets.has_full_homes(tag)
+    :compact(buckets) => buckets.has_full_homes(tag)
   }
 }

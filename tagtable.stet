@@ -13,6 +13,9 @@ pub type Runner = u32
 
 // The stash takes the tags that don't fit in their own buckets. It's nearly always empty.
 pub type TagTable { buckets: Buckets, stash: Bucket, slots: Int, pub readonly size: Size }
+  // No tag is stored twice, and each is where a lookup will find it.
+  claim @buckets.is_valid() and is_stash_for(@stash, @buckets)
+  claim @size == @buckets.entry_count() + @stash.size
 
 // There was no room for a new tag.
 pub data Full { tag: Tag }
@@ -24,6 +27,9 @@ Full is Shown {
 // Makes an empty table that will be at most nine-tenths full when it holds `capacity` tags. This is
 // all the memory it will ever use. The seed decides which tags share buckets.
 pub fn TagTable.new(capacity: Size, seed: u64 = 0) -> TagTable {
+  claim result.size == 0 and every tag: Tag { result.get(tag) is none }
+  claim 10 * capacity <= 9 * result.slot_count()
+
   slots = 10 * max(capacity.ceil_div(9), 1)
   TagTable { buckets: Buckets(slots, seed), stash: Bucket.new(), slots, size: 0 }
 }
@@ -37,6 +43,7 @@ pub inline fn TagTable.get(self, tag: Tag) -> Runner? {
   claim never allocates
   claim never panics
   claim terminates
+  claim result == runner_in(@stash, @buckets, tag)
 
   if @stashed(tag) is some(slot) { return @stash.entry(slot).runner }
   @buckets.get(tag)
@@ -49,11 +56,14 @@ pub fn TagTable.get_pack(self, tags: [Tag], edit runners: [Runner?]) {
   claim never allocates
   claim never panics
   claim terminates
-  tested claim every at, tag in tags { runners[at] == @get(tag) }
+  claim every at, tag in tags { runners[at] == @get(tag) }
 
   @buckets.get_pack(tags, edit runners)
   if @stash.size == 0 { return }
   for at, tag in tags {
+    invariant every done in 0..at { runners[done] == runner_in(@stash, @buckets, tags[done]) }
+    invariant every later in at..tags.size { runners[later] == @buckets.runner_of(tags[later]) }
+
     if @stash.find(tag) is some(slot) { runners[at] = @stash.entry(slot).runner }
   }
 }
@@ -62,10 +72,19 @@ pub fn TagTable.get_pack(self, tags: [Tag], edit runners: [Runner?]) {
 // then the table is left as it was.
 pub inline fn TagTable.insert(edit self, tag: Tag, runner: Runner) fails Full {
   claim never allocates
+  claim never panics
   claim terminates
+  claim if succeeds {
+    @get(tag) == runner and @size == old @size + Int(old @get(tag) is none)
+  }
+
+  // No other tag is lost, added or given another runner, however many have to move.
+  claim every other: Tag { other == tag or @get(other) == (old self).get(other) }
+
   claim if fails { identical(self, old self) }
-  tested claim if fails { @get(tag) is none }
-  tested claim if succeeds and (old self).is_valid() { @is_valid() and @get(tag) == runner }
+  claim if fails {
+    @get(tag) is none and @buckets.has_full_homes(tag) and not @stash.has_room()
+  }
 
   entry = Entry { tag, runner }
   if @stashed(tag) is some(slot) {
@@ -76,7 +95,7 @@ pub inline fn TagTable.insert(edit self, tag: Tag, runner: Runner) fails Full {
   match @buckets.put(entry) {
     :added => {}
     :replaced => return
-    :no_room => if not @add_to_stash(entry) { fail Full { tag } }
+    :no_room => if not add_to_stash(edit @stash, edit @buckets, entry) { fail Full { tag } }
   }
 
   @size += 1
@@ -85,10 +104,12 @@ pub inline fn TagTable.insert(edit self, tag: Tag, runner: Runner) fails Full {
 // Takes a tag out and returns its runner, or returns none if it wasn't there.
 pub fn TagTable.remove(edit self, tag: Tag) -> Runner? {
   claim never allocates
+  claim never panics
   claim terminates
+  claim result == old @get(tag)
+  claim @get(tag) is none and @size == old @size - Int(result is not none)
+  claim every other: Tag { other == tag or @get(other) == (old self).get(other) }
   claim if result is none { identical(self, old self) }
-  tested claim result == old @get(tag)
-  tested claim if (old self).is_valid() { @is_valid() and @get(tag) is none }
 
   runner = if @stashed(tag) is some(slot) {
     @stash.remove(slot).runner
@@ -118,17 +139,39 @@ inline fn TagTable.stashed(self, tag: Tag) -> bucket.Slot? {
 }
 
 // Returns false, with nothing changed, if the stash is full and none of its tags can leave.
-fn TagTable.add_to_stash(edit self, entry: Entry) -> Bool {
-  if @stash.has_room() {
-    @stash.push(entry)
+fn add_to_stash(edit stash: Bucket, edit buckets: Buckets, entry: Entry) -> Bool {
+  proved require buckets.is_valid() and is_stash_for(stash, buckets)
+  proved require runner_in(stash, buckets, entry.tag) is none
+  claim never panics
+  claim buckets.is_valid() and is_stash_for(stash, buckets)
+  claim buckets.entry_count() + stash.size
+    == (old buckets).entry_count() + old stash.size + Int(result)
+  claim if result {
+    every tag: Tag {
+      runner_in(stash, buckets, tag)
+        == if tag == entry.tag {
+          some(entry.runner)
+        } else {
+          runner_in(old stash, old buckets, tag)
+        }
+    }
+  } else {
+    identical(stash, old stash) and identical(buckets, old buckets) and not stash.has_room()
+  }
+
+  if stash.has_room() {
+    stash.push(entry)
     return true
   }
 
   // Removals may have made room for a tag since it was stashed. If it stayed for good, a table
   // whose tags come and go would in time have no stash to fall back on.
   for slot in 0..bucket.slot_count {
-    if @buckets.put(@stash.entry(slot)) is not :no_room {
-      @stash.set(slot, entry)
+    invariant identical(stash, old stash) and identical(buckets, old buckets)
+
+    prove stash.runner_of(stash.tags[slot]) == stash.runners[slot]
+    if buckets.put(stash.entry(slot)) is not :no_room {
+      stash.set(slot, entry)
       return true
     }
   }
@@ -136,12 +179,12 @@ fn TagTable.add_to_stash(edit self, entry: Entry) -> Bool {
   false
 }
 
-// Each entry is just where a lookup of its tag ends, so it's in a home or the stash, and no tag is
-// stored twice.
-spec fn TagTable.is_valid(self) -> Bool {
-  @size == @buckets.entry_count() + @stash.size
-    and @buckets.is_valid()
-    and every slot in 0..@stash.size {
-      @stash.find(@stash.entry(slot).tag) == slot and @buckets.get(@stash.entry(slot).tag) is none
-    }
+// A plain search of the stash and the tag's two buckets, slot by slot.
+spec fn runner_in(stash: Bucket, buckets: Buckets, tag: Tag) -> Runner? {
+  stash.runner_of(tag) else buckets.runner_of(tag)
+}
+
+// A tag that's in the stash is there just once, and isn't in the buckets.
+spec fn is_stash_for(stash: Bucket, buckets: Buckets) -> Bool {
+  stash.has_no_repeats() and every tag: Tag { stash.lacks(tag) or buckets.runner_of(tag) is none }
 }
