@@ -1,7 +1,9 @@
 // A table's buckets are of one of two kinds, which its size decides.
 
 import ./bucket { Entry, Outcome }
+import ./chain { max_slots }
 import ./compact { CompactBuckets }
+import ./compact_bucket { used_slots_add_up }
 import ./wide { WideBuckets }
 
 pub type Buckets = wide(WideBuckets) | compact(CompactBuckets)
@@ -47,10 +49,33 @@ pub inline fn Buckets.remove(edit self, tag: u64) -> u32? {
   }
 }
 
-pub fn Buckets.each_entry<E>(self, visit: fn(Entry) fails E) {
+pub fn Buckets.count(self) -> Size {
   match self {
-    :wide(buckets) => buckets.each_entry(visit)
-    :compact(buckets) => buckets.each_entry(visit)
+    :wide(buckets) => buckets.list.size
+    :compact(buckets) => buckets.list.size
+  }
+}
+
+pub inline fn Buckets.entry_at(self, at: Size, slot: Size) -> Entry? {
+  require at < @count(), slot < max_slots
+
+  match self {
+    :wide(buckets) => buckets.entry_at(at, slot)
+    :compact(buckets) => buckets.entry_at(at, slot)
+  }
+}
+
+pub spec fn Buckets.place_of(self, tag: u64) -> (Size, Size)? {
+  match self {
+    :wide(buckets) => buckets.place_of(tag)
+    :compact(buckets) => buckets.place_of(tag)
+  }
+}
+
+pub spec fn Buckets.entries_before(self, at: Size, slot: Int) -> Int {
+  match self {
+    :wide(buckets) => buckets.entries_before(at, slot)
+    :compact(buckets) => buckets.entries_before(at, slot)
   }
 }
 
@@ -81,5 +106,25 @@ pub spec fn Buckets.has_full_homes(self, tag: u64) -> Bool {
   match self {
     :wide(buckets) => buckets.has_full_homes(tag)
     :compact(buckets) => buckets.has_full_homes(tag)
+  }
+}
+
+pub proof fn known_tag_is_stored(either: Buckets, tag: u64) {
+  require either.runner_of(tag) is not none
+  claim either.place_of(tag) is some((at, slot))
+    and at < either.count()
+    and slot < max_slots
+    and either.entry_at(at, slot)?.tag == tag
+
+  if either is :wide(buckets) { wide.known_tag_is_stored(buckets, tag) }
+  if either is :compact(buckets) { compact.known_tag_is_stored(buckets, tag) }
+}
+
+pub proof fn counts_carry_over(either: Buckets, at: Size) {
+  require at <= either.count()
+  claim either.entries_before(at, max_slots) == either.entries_before(at + 1, 0)
+
+  if either is :compact(buckets) and at < buckets.list.size {
+    used_slots_add_up(buckets.list[at], 0)
   }
 }

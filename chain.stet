@@ -11,7 +11,9 @@ const max_moves = 4
 // children are the other homes of its entries. This counts its first `max_moves` levels.
 const root_count = 2
 const max_nodes = 2 + 12 + 72 + 432
-const max_slots = 6
+
+// No bucket of either kind has more slots than this.
+pub const max_slots = 6
 
 // Where an entry is, in a list of buckets.
 pub data Place { bucket: Size, slot: Size }

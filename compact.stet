@@ -263,14 +263,18 @@ pub fn CompactBuckets.remove(edit self, tag: u64) -> u32? {
   runner
 }
 
-pub fn CompactBuckets.each_entry<E>(self, visit: fn(Entry) fails E) {
-  for at, one in @list {
-    for slot in 0..slot_count {
-      if not one.is_used(slot) { continue }
-      tag = @tag_at(Home { bucket: at, key: one.key(slot) })
-      visit(Entry { tag, runner: one.runner(slot) })
-    }
+pub inline fn CompactBuckets.entry_at(self, at: Size, slot: Size) -> Entry? {
+  require at < @list.size, slot < slot_count
+  claim @entries_before(at, slot + 1) == @entries_before(at, slot) + Int(result is not none)
+  claim if @is_valid() and result is some(entry) {
+    @place_of(entry.tag) == (at, slot) and @runner_of(entry.tag) == entry.runner
   }
+
+  one = @list[at]
+  proof compact_bucket.used_slots_add_up(one, slot)
+  if not one.is_used(slot) { return none }
+  proof if @is_valid() { used_slot_is_found(self, Place { bucket: at, slot }) }
+  Entry { tag: @tag_at(Home { bucket: at, key: one.key(slot) }), runner: one.runner(slot) }
 }
 
 pub CompactBuckets is Searchable {
@@ -392,6 +396,21 @@ inline fn scaled(hash: u64, count: Size) -> Size {
 
 pub spec fn CompactBuckets.entry_count(self) -> Int { @list.sum(one => one.size()) }
 
+pub spec fn CompactBuckets.entries_before(self, at: Size, slot: Int) -> Int {
+  claim result <= @entry_count()
+
+  if at >= @list.size { return @entry_count() }
+  @list[..at].sum(one => one.size()) + @list[at].used_before(slot)
+}
+
+pub spec fn CompactBuckets.place_of(self, tag: u64) -> (Size, Size)? {
+  opaque
+
+  first = @first_home(tag)
+  home = if @runner_at(first) is none { @opposite(first) } else { first }
+  (home.bucket, try @list[home.bucket].slot_of(home.key))
+}
+
 // The plainest search, in whose terms the claims say what the buckets hold. It ignores the marks.
 pub spec fn CompactBuckets.runner_of(self, tag: u64) -> u32? {
   opaque
@@ -433,6 +452,8 @@ spec fn CompactBuckets.has_mark(self, first: Home) -> Bool {
 }
 
 pub spec fn CompactBuckets.has_full_homes(self, tag: u64) -> Bool {
+  claim if result { @entry_count() >= 2 * slot_count }
+
   @is_full(@first_home(tag).bucket) and @is_full(@opposite(@first_home(tag)).bucket)
 }
 

@@ -9,7 +9,12 @@ pub fn tag_between(buckets: CompactBuckets, first: Size, second: Size, variant: 
 // The buckets store just what the model does, once each, and find all of it.
 fn expect_same(buckets: CompactBuckets, model: Map<u64, u32>) {
   var stored = List<Entry>()
-  buckets.each_entry(entry => stored.push(entry))
+  for at in 0..buckets.list.size {
+    for slot in 0..slot_count {
+      if buckets.entry_at(at, slot) is some(entry) { stored.push(entry) }
+    }
+  }
+
   expect stored.size == model.size and Map.of(stored, entry => (entry.tag, entry.runner)) == model
   for tag, runner in model { expect buckets.get(tag) == runner }
 }

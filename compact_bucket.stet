@@ -203,11 +203,23 @@ inline fn CompactBucket.set_flags(edit self, flags: u32) {
 pub spec fn CompactBucket.runner_of(self, key: Key) -> u32? {
   opaque
 
+  @runner(try @slot_of(key))
+}
+
+pub spec fn CompactBucket.slot_of(self, key: Key) -> Slot? {
   for slot in 0..slot_count {
-    if @has_at(slot, key) { return @runner(slot) }
+    if @has_at(slot, key) { return slot }
   }
 
   none
+}
+
+pub spec fn CompactBucket.used_before(self, end: Int) -> Int {
+  opaque
+
+  var count = 0
+  for slot in 0..slot_count { count += Int(slot < end and @is_used(slot)) }
+  count
 }
 
 pub spec fn CompactBucket.lacks(self, key: Key) -> Bool { @runner_of(key) is none }

@@ -6,7 +6,9 @@ import ./scrambler { Scrambler }
 pub type Placement { half: Half, scrambler: Scrambler }
 
 // Larger tables have compact buckets, which compact.stet places.
-type Half = Int where 1 <= it <= 1 << 17
+pub const max_half = 1 << 17
+
+type Half = Int where 1 <= it <= max_half
 
 pub fn Placement.new(half: Half, seed: u64) -> Placement {
   Placement { half, scrambler: Scrambler(seed) }

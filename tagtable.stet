@@ -5,11 +5,20 @@
 
 pub module
 
+part proofs/tagtable
+
 import ./bucket { Bucket, Entry }
 import ./buckets { Buckets }
+import ./chain { max_slots }
 
 pub type Tag = u64
 pub type Runner = u32
+
+// A list has no more items than this, and a table for so many tags would take petabytes.
+pub const max_capacity = 1 << 48
+
+// Two buckets and the stash hold this many tags, however unlucky their hashes are.
+const sure_to_fit = 15
 
 // The stash takes the tags that don't fit in their own buckets. It's nearly always empty.
 pub type TagTable { buckets: Buckets, stash: Bucket, slots: Int, pub readonly size: Size }
@@ -27,6 +36,8 @@ Full is Shown {
 // Makes an empty table that will be at most nine-tenths full when it holds `capacity` tags. This is
 // all the memory it will ever use. The seed decides which tags share buckets.
 pub fn TagTable.new(capacity: Size, seed: u64 = 0) -> TagTable {
+  require capacity <= max_capacity
+  claim never panics
   claim result.size == 0 and every tag: Tag { result.get(tag) is none }
   claim 10 * capacity <= 9 * result.slot_count()
 
@@ -82,9 +93,8 @@ pub inline fn TagTable.insert(edit self, tag: Tag, runner: Runner) fails Full {
   claim every other: Tag { other == tag or @get(other) == (old self).get(other) }
 
   claim if fails { identical(self, old self) }
-  claim if fails {
-    @get(tag) is none and @buckets.has_full_homes(tag) and not @stash.has_room()
-  }
+  claim if fails { @get(tag) is none and @size >= sure_to_fit }
+  claim if fails { @buckets.has_full_homes(tag) and not @stash.has_room() }
 
   entry = Entry { tag, runner }
   if @stashed(tag) is some(slot) {
@@ -124,14 +134,45 @@ pub fn TagTable.remove(edit self, tag: Tag) -> Runner? {
 // Returns a new table with the same tags and runners, and leaves this one as it is. Use a larger
 // capacity to grow, or another seed to separate tags that crowd the same buckets.
 pub fn TagTable.rebuilt(self, capacity: Size, seed: u64) -> TagTable fails Full {
+  require capacity <= max_capacity
+  claim never panics
+  claim terminates
+  claim if succeeds {
+    result.size == @size and every tag: Tag { result.get(tag) == @get(tag) }
+  }
+
+  claim if succeeds { 10 * capacity <= 9 * result.slot_count() }
+  claim if fails { @size > sure_to_fit }
+
   var fresh = TagTable(capacity, seed)
-  @each_entry(entry => fresh.insert(entry.tag, entry.runner))
+  for at in 0..@buckets.count() + 1 {
+    invariant 10 * capacity <= 9 * fresh.slots and fresh.is_copy_up_to(self, at, 0)
+
+    for slot in 0..max_slots {
+      invariant 10 * capacity <= 9 * fresh.slots and fresh.is_copy_up_to(self, at, slot)
+
+      prove every tag: Tag { @is_stored_if_known(tag) } by { known_tag_is_stored(self, tag) }
+      if @entry_at(at, slot) is some(entry) { fresh.insert(entry.tag, entry.runner) }
+    }
+
+    proof buckets.counts_carry_over(@buckets, at)
+    prove every tag: Tag { @is_stored_if_known(tag) } by { known_tag_is_stored(self, tag) }
+  }
+
+  prove every tag: Tag { @is_stored_if_known(tag) } by { known_tag_is_stored(self, tag) }
   fresh
 }
 
-fn TagTable.each_entry<E>(self, visit: fn(Entry) fails E) {
-  @buckets.each_entry(visit)
-  for slot in 0..@stash.size { visit(@stash.entry(slot)) }
+// What's stored in one slot of a bucket. The stash counts as the bucket after the last.
+inline fn TagTable.entry_at(self, at: Size, slot: Size) -> Entry? {
+  require at <= @buckets.count(), slot < max_slots
+  claim @entries_before(at, slot + 1) == @entries_before(at, slot) + Int(result is not none)
+  claim if result is some(entry) {
+    @place_of(entry.tag) == (at, slot) and @get(entry.tag) == entry.runner
+  }
+
+  if at < @buckets.count() { return @buckets.entry_at(at, slot) }
+  if slot < @stash.size { @stash.entry(slot) } else { none }
 }
 
 inline fn TagTable.stashed(self, tag: Tag) -> bucket.Slot? {

@@ -3,7 +3,12 @@ import ./compact { min_slots, tag_between }
 // Every entry in the table's memory, found without hashing.
 fn TagTable.stored(self) -> List<Entry> {
   var entries = List<Entry>()
-  @each_entry(entry => entries.push(entry))
+  for at in 0..=@buckets.count() {
+    for slot in 0..max_slots {
+      if @entry_at(at, slot) is some(entry) { entries.push(entry) }
+    }
+  }
+
   entries
 }
 

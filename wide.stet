@@ -5,7 +5,7 @@ part proofs/wide
 
 import ./bucket { Bucket, Entry, Outcome, runner_in_either, slot_count, unused_tag }
 import ./chain { Chain, Place, Searchable }
-import ./placement { Placement }
+import ./placement { Placement, max_half }
 
 // `get_pack` finds the homes of this many tags before it reads any of them, a row at a time.
 const group_size = 128
@@ -15,6 +15,7 @@ pub type WideBuckets { pub placement: Placement, pub list: List<Bucket> }
   where list.size == placement.bucket_count()
 
 pub fn WideBuckets.new(slots: Size, seed: u64) -> WideBuckets {
+  require 1 <= slots <= 2 * slot_count * max_half
   claim result.is_valid() and result.entry_count() == 0
   claim every tag: u64 { result.runner_of(tag) is none }
 
@@ -166,10 +167,16 @@ pub fn WideBuckets.remove(edit self, tag: u64) -> u32? {
   @list[place.bucket].remove(place.slot).runner
 }
 
-pub fn WideBuckets.each_entry<E>(self, visit: fn(Entry) fails E) {
-  for one in @list {
-    for slot in 0..one.size { visit(one.entry(slot)) }
+pub inline fn WideBuckets.entry_at(self, at: Size, slot: Size) -> Entry? {
+  require at < @list.size
+  claim @entries_before(at, slot + 1) == @entries_before(at, slot) + Int(result is not none)
+  claim if @is_valid() and result is some(entry) {
+    @place_of(entry.tag) == (at, slot) and @runner_of(entry.tag) == entry.runner
   }
+
+  one = @list[at]
+  prove if slot < one.size and one.has_no_repeats() { one.find(one.tags[slot]) == slot }
+  if slot < one.size { one.entry(slot) } else { none }
 }
 
 pub WideBuckets is Searchable {
@@ -272,6 +279,19 @@ inline fn WideBuckets.find(self, tag: u64, homes: (Size, Size)) -> Place? {
 
 pub spec fn WideBuckets.entry_count(self) -> Int { @list.sum(one => Int(one.size)) }
 
+pub spec fn WideBuckets.entries_before(self, at: Size, slot: Int) -> Int {
+  claim result <= @entry_count()
+
+  if at >= @list.size { return @entry_count() }
+  @list[..at].sum(one => Int(one.size)) + min(slot, Int(@list[at].size))
+}
+
+pub spec fn WideBuckets.place_of(self, tag: u64) -> (Size, Size)? {
+  (first, second) = @placement.homes(tag)
+  at = if @list[first].lacks(tag) { second } else { first }
+  (at, try @list[at].find(tag))
+}
+
 // The plainest search, in whose terms the claims say what the buckets hold.
 pub spec fn WideBuckets.runner_of(self, tag: u64) -> u32? {
   opaque
@@ -292,6 +312,8 @@ pub spec fn WideBuckets.is_valid(self) -> Bool {
 }
 
 pub spec fn WideBuckets.has_full_homes(self, tag: u64) -> Bool {
+  claim if result { @entry_count() >= 2 * slot_count }
+
   (first, second) = @placement.homes(tag)
   @is_full(first) and @is_full(second)
 }

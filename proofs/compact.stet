@@ -279,3 +279,34 @@ proof fn entry_is_displaced(
   opposite_is_undone(was, gone)
   homes_stay(was, now, was.tag_at(gone), was.opposite(gone))
 }
+
+proof fn used_slot_is_found(buckets: CompactBuckets, place: Place) {
+  spec one = buckets.list[place.bucket]
+  spec home = buckets.home_at(place)
+  spec tag = buckets.tag_at(home)
+
+  require buckets.is_valid(), place.bucket < buckets.list.size, place.slot < slot_count
+  require one.is_used(place.slot)
+
+  claim buckets.runner_of(tag) == one.runner(place.slot)
+  claim buckets.place_of(tag) == (place.bucket, place.slot)
+
+  stored_key_belongs(buckets, home)
+  compact_bucket.search_finds_any_slot(one, home.key)
+  homes_are_a_pair(buckets, tag, home)
+  tag_is_in_one_home(buckets, tag)
+  unfold buckets.is_home(tag, home)
+  unfold buckets.place_of(tag)
+}
+
+pub proof fn known_tag_is_stored(buckets: CompactBuckets, tag: u64) {
+  require buckets.runner_of(tag) is not none
+  claim buckets.place_of(tag) is some((at, slot))
+    and at < buckets.list.size
+    and slot < slot_count
+    and buckets.entry_at(at, slot)?.tag == tag
+
+  tag_is_in_one_home(buckets, tag)
+  homes_give_back_the_tag(buckets, tag)
+  unfold buckets.place_of(tag)
+}

@@ -51,3 +51,11 @@ proof fn entry_is_displaced(
     now.runner_with(displaced, tag) == was.runner_with(entry, tag)
   }
 }
+
+pub proof fn known_tag_is_stored(buckets: WideBuckets, tag: u64) {
+  require buckets.runner_of(tag) is not none
+  claim buckets.place_of(tag) is some((at, slot))
+    and at < buckets.list.size
+    and slot < slot_count
+    and buckets.entry_at(at, slot)?.tag == tag
+}

@@ -1,0 +1,47 @@
+part of tagtable
+
+// No two slots, in the buckets or the stash, hold the same tag.
+pub proof fn no_tag_is_stored_twice(tags: TagTable, one: (Size, Size), other: (Size, Size)) {
+  require tags.has_place(one), tags.has_place(other), one != other
+  claim if tags.entry_at(one.0, one.1) is some(entry) {
+    tags.entry_at(other.0, other.1)?.tag != entry.tag
+  }
+}
+
+// A tag only gives a runner if some slot holds that very tag.
+pub proof fn known_tag_is_stored(tags: TagTable, tag: Tag) {
+  claim tags.is_stored_if_known(tag)
+
+  if tags.buckets.runner_of(tag) is not none { buckets.known_tag_is_stored(tags.buckets, tag) }
+}
+
+spec fn TagTable.is_stored_if_known(self, tag: Tag) -> Bool {
+  runner_in(@stash, @buckets, tag) is none
+    or (@place_of(tag) is some(place)
+      and @has_place(place)
+      and @entry_at(place.0, place.1)?.tag == tag)
+}
+
+spec fn TagTable.has_place(self, place: (Size, Size)) -> Bool {
+  place.0 <= @buckets.count() and place.1 < max_slots
+}
+
+// The bucket and the slot where a plain search for the tag ends.
+spec fn TagTable.place_of(self, tag: Tag) -> (Size, Size)? {
+  if @stash.find(tag) is some(slot) { (@buckets.count(), slot) } else { @buckets.place_of(tag) }
+}
+
+spec fn TagTable.entries_before(self, at: Size, slot: Int) -> Int {
+  if at > @buckets.count() { return @size }
+  @buckets.entries_before(at, slot)
+    + if at == @buckets.count() { min(slot, Int(@stash.size)) } else { 0 }
+}
+
+// It has just the entries that the original has before this slot.
+spec fn TagTable.is_copy_up_to(self, original: TagTable, at: Size, slot: Size) -> Bool {
+  @size == original.entries_before(at, slot) and every tag: Tag {
+    is_copied = original.place_of(tag) is some(place) and place < (at, slot)
+    runner_in(@stash, @buckets, tag)
+      == if is_copied { runner_in(original.stash, original.buckets, tag) } else { none }
+  }
+}
