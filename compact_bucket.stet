@@ -49,7 +49,8 @@ pub inline fn CompactBucket.is_open(self) -> Bool {
   @flags() < all_used
 }
 
-// A bucket starts on a cache line. A list's own `prefetch` doesn't know that, and asks twice.
+// A bucket starts on a cache line, as test/alignment.py checks. A list's own `prefetch` doesn't
+// know that, and asks twice.
 pub inline fn CompactBucket.prefetch(self) { @bytes.prefetch(0) }
 
 pub inline fn CompactBucket.key(self, slot: Slot) -> Key {

@@ -11,8 +11,13 @@ import ./placement { Placement, max_half }
 const group_size = 128
 const lanes = 8
 
+// Stet can't ask for an alignment, and its allocator starts some lists of up to twenty buckets
+// partway through a cache line. So a tiny table's list ends in buckets that are no tag's home.
+// Spare capacity wouldn't do, since a copy needn't keep it. test/alignment.py checks the result.
+const min_list_size = 32
+
 pub type WideBuckets { pub placement: Placement, pub list: List<Bucket> }
-  where list.size == placement.bucket_count()
+  where list.size == max(placement.bucket_count(), min_list_size)
 
 pub fn WideBuckets.new(slots: Size, seed: u64) -> WideBuckets {
   require 1 <= slots <= 2 * slot_count * max_half
@@ -20,7 +25,8 @@ pub fn WideBuckets.new(slots: Size, seed: u64) -> WideBuckets {
   claim every tag: u64 { result.runner_of(tag) is none }
 
   placement = Placement(half: slots.ceil_div(2 * slot_count), seed)
-  WideBuckets { placement, list: List.filled(placement.bucket_count(), Bucket.new()) }
+  count = max(placement.bucket_count(), min_list_size)
+  WideBuckets { placement, list: List.filled(count, Bucket.new()) }
 }
 
 pub inline fn WideBuckets.get(self, tag: u64) -> u32? {
