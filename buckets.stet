@@ -9,6 +9,7 @@ import ./wide { WideBuckets }
 pub type Buckets = wide(WideBuckets) | compact(CompactBuckets)
 
 pub fn Buckets.new(slots: Size, seed: u64) -> Buckets {
+  require slots > 0
   claim result.is_valid() and result.entry_count() == 0
   claim every tag: u64 { result.runner_of(tag) is none }
 

@@ -7,6 +7,7 @@ pub module
 
 part proofs/tagtable
 
+import cost
 import ./bucket { Bucket, Entry }
 import ./buckets { Buckets }
 import ./chain { max_slots }
@@ -55,6 +56,9 @@ pub inline fn TagTable.get(self, tag: Tag) -> Runner? {
   claim never panics
   claim terminates
   claim result == runner_in(@stash, @buckets, tag)
+
+  // Its work doesn't grow with the table. A step is about one pass of a loop.
+  claim cost.steps() <= 64
 
   if @stashed(tag) is some(slot) { return @stash.entry(slot).runner }
   @buckets.get(tag)

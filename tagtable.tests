@@ -203,6 +203,23 @@ test "a large table has as many slots as a small one would" {
   expect TagTable(large_capacity).slot_count() == 786_440
 }
 
+test "a table really has the slots that it counts, and a large one at most ten more" {
+  tags = TagTable(each(0, 1, 10, 45, 900, large_capacity - 1, large_capacity, 1_000_003))
+  match tags.buckets {
+    :wide(small) => expect small.placement.bucket_count() * 5 == tags.slot_count()
+    :compact(large) => expect 0 <= large.list.size * 6 - tags.slot_count() <= 10
+  }
+}
+
+test "a rebuild between the two kinds of table keeps every tag" (seed: u64, worn: [Tag]) {
+  var tags = TagTable(900), model = Map<Tag, Runner>()
+  for at, tag in worn + [0, u64.max_value()] { insert_in_both(edit tags, edit model, tag, u32(at)) }
+
+  large = tags.rebuilt(large_capacity, seed)
+  for tag, runner in model { expect large.get(tag) == runner }
+  expect_same(large.rebuilt(9000, seed), model)
+}
+
 test "a large table stashes, refuses and is rebuilt as a small one is" {
   var tags = TagTable(0), model = Map<Tag, Runner>()
   large = compact.CompactBuckets(min_slots, seed: 0)
@@ -218,6 +235,14 @@ test "a large table stashes, refuses and is rebuilt as a small one is" {
 
   // With the same seed, these tags would crowd a small table too.
   expect_same(tags.rebuilt(45, seed: 1), model)
+}
+
+test "the same capacity, seed and calls give the same table and the same refusals" (seed: u64) {
+  var one = TagTable(45, seed), other = TagTable(45, seed)
+  var in_one = Map<Tag, Runner>(), in_other = Map<Tag, Runner>()
+  for serial in 0..70 { insert_in_both(edit one, edit in_one, u64(serial), 1) }
+  for serial in 0..70 { insert_in_both(edit other, edit in_other, u64(serial), 1) }
+  expect one == other and in_one == in_other and one.size < 70
 }
 
 test "a refusal names the tag" {
