@@ -116,6 +116,8 @@ inline fn trace_back<B: Searchable>(buckets: B, tree: [Size], leaf: Size, end: S
     invariant 0 <= node <= leaf and node < nodes_within(max_moves - chain.size, slots)
     invariant chain.end == end and chain.is_sound(buckets)
     invariant chain.bucket(chain.size) == bucket_at(buckets, homes, node)
+
+    // The search met this bucket here first, and met the rest of the chain later.
     invariant is_first_visit(buckets, homes, node)
     invariant every step in 0..chain.size {
       every earlier in 0..node + 1 { bucket_at(buckets, homes, earlier) != chain.bucket(step) }

@@ -106,10 +106,6 @@ pub fn CompactBuckets.get_pack(self, tags: [u64], edit runners: [u32?]) {
   }
 
   for start in 0..tags.size by group_size {
-    invariant if @is_valid() {
-      every at in 0..start { runners[at] == @runner_of(tags[at]) }
-    }
-
     end = min(start + group_size, tags.size)
     @get_group(tags[start..end], edit runners[start..end])
   }
@@ -130,15 +126,12 @@ simd fn CompactBuckets.get_group(self, tags: [u64], edit runners: [u32?]) {
 
   var homes: [Home; group_size] = [Home { bucket: 0, key: Key { check: 0, rest: 0 } }; group_size]
   for at, tag in tags {
-    invariant every done in 0..at { homes[done] == @first_home(tags[done]) }
-
     homes[at] = @first_home(tag)
     @list[homes[at].bucket].prefetch()
   }
 
   for at in 0..tags.size {
     invariant every done in 0..at { @is_settled_by(tags[done], homes[done]) }
-    invariant every later in at..tags.size { homes[later] == @first_home(tags[later]) }
 
     proof likely_home_settles(self, tags[at])
     homes[at] = @likely_home(homes[at])
@@ -151,7 +144,6 @@ simd fn CompactBuckets.get_group(self, tags: [u64], edit runners: [u32?]) {
     }
 
     home = homes[at]
-    prove @is_settled_by(tags[at], home)
     one = @list[home.bucket]
     found = one.candidates(home.key.check)
 
@@ -167,8 +159,6 @@ simd fn CompactBuckets.get_group(self, tags: [u64], edit runners: [u32?]) {
     if u64(one.key(slot).rest ^ home.key.rest) * u64(found) != 0 {
       runners[at] = @plain_get(tags[at])
     }
-
-    prove if @is_valid() { runners[at] == @runner_of(tags[at]) }
   }
 }
 
@@ -318,11 +308,7 @@ fn CompactBuckets.apply(edit self, found: Chain, first: Home, runner: u32) {
     key = key.moved()
   }
 
-  proof if is_new {
-    tag_is_in_one_home(was, tag)
-    tag_is_updated(was, self, tag, first, none)
-    tag_is_in_one_home(self, tag)
-  }
+  proof if is_new { tag_is_updated(was, self, tag, first, none) }
 
   for step, place in reverse found.moves[..found.size] {
     invariant @has_homes_of(was) and @entry_count() == was.entry_count()

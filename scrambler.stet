@@ -44,8 +44,6 @@ pub proof fn hash_is_undone(scrambler: Scrambler, tag: u64) {
   product_is_undone(fold(keyed *% first_multiplier), last_multiplier, last_inverse)
   fold_is_undone(keyed *% first_multiplier)
   product_is_undone(keyed, first_multiplier, first_inverse)
-  prove keyed ^ scrambler.key == fold(tag)
-  fold_is_undone(tag)
 }
 
 // Every number is some tag's hash.
@@ -56,7 +54,6 @@ pub proof fn tag_is_undone(scrambler: Scrambler, hash: u64) {
   fold_is_undone(keyed ^ scrambler.key)
   prove (keyed ^ scrambler.key) ^ scrambler.key == keyed
   product_is_undone(fold(hash *% last_inverse), first_inverse, first_multiplier)
-  fold_is_undone(hash *% last_inverse)
   product_is_undone(hash, last_inverse, last_multiplier)
 }
 
@@ -69,6 +66,5 @@ proof fn product_is_undone(bits: u64, factor: u64, inverse: u64) {
   word = 1 << 64
   (lost, excess) = (bits * factor / word, factor * inverse / word)
   prove bits *% factor == bits * factor - lost * word
-  prove factor * inverse == excess * word + 1
   prove (bits *% factor) * inverse == bits + (bits * excess - lost * inverse) * word
 }

@@ -76,9 +76,6 @@ pub fn TagTable.get_pack(self, tags: [Tag], edit runners: [Runner?]) {
   @buckets.get_pack(tags, edit runners)
   if @stash.size == 0 { return }
   for at, tag in tags {
-    invariant every done in 0..at { runners[done] == runner_in(@stash, @buckets, tags[done]) }
-    invariant every later in at..tags.size { runners[later] == @buckets.runner_of(tags[later]) }
-
     if @stash.find(tag) is some(slot) { runners[at] = @stash.entry(slot).runner }
   }
 }

@@ -52,10 +52,6 @@ pub fn WideBuckets.get_pack(self, tags: [u64], edit runners: [u32?]) {
   }
 
   for start in 0..tags.size by group_size {
-    invariant if @is_valid() {
-      every at in 0..start { runners[at] == @runner_of(tags[at]) }
-    }
-
     end = min(start + group_size, tags.size)
     @get_group(tags[start..end], edit runners[start..end])
   }
@@ -120,12 +116,6 @@ simd fn WideBuckets.get_group(self, tags: [u64], edit runners: [u32?]) {
 
   if has_unused {
     for at, tag in tags {
-      invariant if @is_valid() {
-        every other in 0..tags.size {
-          (other >= at and tags[other] == unused_tag) or runners[other] == @runner_of(tags[other])
-        }
-      }
-
       if tag == unused_tag { runners[at] = @plain_get(tag) }
     }
   }

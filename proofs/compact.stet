@@ -1,3 +1,5 @@
+// Why part of a hash can stand for a tag, and what a change to a bucket does to a large table.
+
 part of compact
 
 // An entry that's moved twice is back where it started.
@@ -25,14 +27,14 @@ proof fn hashes_of_a_bucket_are_close(hash: Int, count: Int, at: Int, lowest_has
   require lowest_hash * count + left == at * (1 << 64), 0 <= left < count
   claim 0 <= hash - lowest_hash < 1 << key_bits
 
+  // Each bucket has an equal share of the hashes, apart from rounding.
   prove left <= (hash - lowest_hash) * count < left + (1 << 64)
 
+  // The smallest table has no bit to spare, but it has no rounding either.
   if count == min_buckets {
     prove left == ((at << key_bits) - lowest_hash) * min_buckets
     prove left == 0 by { cases lowest_hash < at << key_bits }
   }
-
-  if hash - lowest_hash >= 1 << key_bits { mul_monotonic(1 << key_bits, hash - lowest_hash, count) }
 }
 
 proof fn key_settles_the_hash(hash: u64, lowest_hash: u64, key: Key) {
@@ -79,8 +81,8 @@ proof fn tag_is_in_one_home(buckets: CompactBuckets, tag: u64) {
     buckets.runner_at(first) is none and buckets.has_mark(first)
   }
 
+  // What validity says of the second home's opposite is about the first home.
   opposite_is_undone(buckets, first)
-  prove if buckets.is_valid() and buckets.runner_at(second) is not none { buckets.may_hold(second) }
 }
 
 proof fn likely_home_settles(buckets: CompactBuckets, tag: u64) {
@@ -96,8 +98,6 @@ proof fn likely_home_settles(buckets: CompactBuckets, tag: u64) {
 
 proof fn product_is_zero(stored: u16, wanted: u16, found: u32) {
   claim (u64(stored ^ wanted) * u64(found) == 0) == (stored == wanted or found == 0)
-
-  product_grows(1, 1, stored ^ wanted, found)
 }
 
 spec fn CompactBuckets.home_at(self, place: Place) -> Home {
@@ -142,7 +142,6 @@ proof fn homes_are_a_pair(buckets: CompactBuckets, tag: u64, home: Home) {
   homes_give_back_the_tag(buckets, tag)
   opposite_is_undone(buckets, buckets.first_home(tag))
   unfold buckets.is_home(tag, home)
-  unfold buckets.runner_of(tag)
 }
 
 proof fn homes_stay(was: CompactBuckets, now: CompactBuckets, tag: u64, home: Home) {
@@ -201,7 +200,6 @@ proof fn key_is_exchanged(
     stored_key_belongs(was, other)
     opposite_is_undone(was, other)
     homes_stay(was, now, was.tag_at(other), other)
-    unfold now.may_hold(other)
   }
 
   prove every tag: u64 {
@@ -217,8 +215,6 @@ proof fn key_is_exchanged(
     } else {
       homes_stay(was, now, tag, was.first_home(tag))
       homes_give_back_the_tag(was, tag)
-      unfold was.runner_of(tag)
-      unfold now.runner_of(tag)
     }
   }
 }
@@ -236,8 +232,6 @@ proof fn stored_key_belongs(buckets: CompactBuckets, home: Home) {
     buckets.is_ready_for(buckets.tag_at(home), home)
       and buckets.runner_at(buckets.opposite(home)) is none
   }
-
-  prove buckets.runner_at(home) is none or buckets.may_hold(home)
 }
 
 // One move of a chain stores the tag that was being carried, and picks up another.
