@@ -56,7 +56,7 @@ A table's capacity decides which of two kinds of bucket it has (buckets.stet).
 | A new tag goes in | The emptier home | Its first home, if that has room |
 | A lookup reads | Both homes, without a branch | The first home, and the second only if a mark in the first says that the tag may be there |
 
-Stet has no way to ask for an alignment. On x86-64 Linux, each list of buckets that was inspected started on a cache line.
+Stet has no way to ask for an alignment. On x86-64 Linux, its allocator has started every list of more than twenty buckets that was tried on a cache line, but not every shorter one. So even a tiny table has a list of 32, which takes 2 KB. The stash is part of the table's own record, and may lie across two lines.
 
 ## The demo and the benchmarks
 
@@ -79,18 +79,24 @@ These are means from bench/load.stet, on one core of a shared Xeon server, with 
 
 ## What's proved, and what's tested
 
-Proved:
-- `get`, `get_pack`, `insert` and `remove` always end, and never allocate in a native build. `get` and `get_pack` never panic, if the pack's two slices have the same size, which is checked at run time.
-- An insertion that's refused leaves the table exactly as it was, and so does a removal that returns none.
-- A tag's two buckets are different ones, in a table of either kind.
-- In a small table, a search of one bucket matches just the used slots that hold the tag. For any tag but 0, which takes a slower path, the search of two buckets at once finds a runner just when one of them holds the tag.
-- In a large table, a search of one bucket picks out just the used slots that share 32 bits of the tag's hash. Telling those apart is only tested.
+Proved, for both kinds of table and any seed, tags and order of calls:
+- A new table is empty. After `insert`, the tag gives that runner. `remove` returns the tag's runner, and the tag then gives none. Neither changes what any other tag gives, however many entries move. So a tag gives its latest runner, and a stray or a removed tag gives none.
+- A tag that gives a runner is stored in exactly one slot, of its two buckets or the stash. Nothing else is stored, and `size` counts those slots.
+- An insertion that's refused leaves the table exactly as it was, and so does a removal that returns none. Only a new tag is refused, and only if both its buckets and the stash are full, so any fifteen tags fit.
+- If `rebuilt` succeeds, the new table has just the same tags, runners and size. It always succeeds for up to fifteen tags.
+- `get` and `get_pack` give the answer of a plain search of the stash and the tag's two buckets, so no other bucket affects it. The work of `get` has a fixed limit, by Stet's count of steps, however large or full the table is.
+- No two tags have the same hash, and a tag's two buckets are different ones. In a large table, either home and the bits stored there give back the whole tag, and each tag that's in its second home has its mark in the first.
+- `get`, `get_pack`, `insert`, `remove` and `rebuilt` always end, and the first four never allocate in a native build.
+- Those calls and `TagTable(…)` never panic, if a pack's two slices have the same size and a capacity is at most 2^48. Those two conditions are checked at run time. Running out of memory isn't covered.
 
-Only tested, against a Map, on hand-made collisions, and at full size in test/full_size.sh and test/large.sh:
-- Each tag is stored once and gives its latest runner through moves, removals and rebuilds, and a stray gives none.
-- `get_pack` agrees with `get`, and both agree with a plainer search of the same buckets.
-- A large table's stored bits give back the whole tag, so two tags are never confused.
-- A lookup ignores all other buckets, and a bucket takes 64 bytes.
-- Insertions succeed up to nine-tenths full, for many patterns of serial numbers, and a removal finds any tag that's present.
+The main claims are in tagtable.stet and proofs/tagtable.stet, and `stet prove --list-claims` lists them. A build keeps some tests of indexes and counts, though they're proved never to fail.
 
-The indexes and counts in `insert`, `remove` and `rebuilt` that the compiler can't prove safe are checked at run time.
+Only tested:
+- That there's room for more than fifteen tags. The proofs show that any chain of moves that's found is safe, but not that the search finds one. Tests cover chains of up to four moves, a stashed tag going home, and filling tables to nine-tenths with many patterns of serial numbers (test/large.sh).
+- That a table has as many slots as `slot_count` says, and that the same seed and calls give the same table.
+- That a bucket takes 64 bytes, and starts on a cache line. test/alignment.py looks at 918 tables in a running program, including copies and rebuilt ones. It needs Python, and only runs on Linux.
+- That tens of millions of lookups, or a few million insertions, take under a minute (test/full_size.sh).
+
+That a lookup doesn't load a third bucket and then ignore it is neither proved nor tested. It would only show in the times.
+
+The tests also compare the table with a Map, on generated steps, on hand-made collisions and at full size.
