@@ -89,7 +89,7 @@ Proved, for both kinds of table and any seed, tags and order of calls:
 - `get`, `get_pack`, `insert`, `remove` and `rebuilt` always end, and the first four never allocate in a native build.
 - Those calls and `TagTable(…)` never panic, if a pack's two slices have the same size and a capacity is at most 2^48. Those two conditions are checked at run time. Running out of memory isn't covered.
 
-The main claims are in tagtable.stet and proofs/tagtable.stet, and `stet prove --list-claims` lists them. A build keeps some tests of indexes and counts, though they're proved never to fail.
+The main claims are in tagtable.stet and proofs/tagtable.stet, and `stet prove --list-claims` lists them. A build keeps some tests of indexes and counts, though they're proved never to fail. A program that imports the package proves about twenty of its claims again, the first time that it runs `stet prove`.
 
 Only tested:
 - That there's room for more than fifteen tags. The proofs show that any chain of moves that's found is safe, but not that the search finds one. Tests cover chains of up to four moves, a stashed tag going home, and filling tables to nine-tenths with many patterns of serial numbers (test/large.sh).
