@@ -84,7 +84,7 @@ Proved, for both kinds of table and any seed, tags and order of calls:
 - A tag that gives a runner is stored in exactly one slot, of its two buckets or the stash. Nothing else is stored, and `size` counts those slots.
 - An insertion that's refused leaves the table exactly as it was, and so does a removal that returns none. Only a new tag is refused, and only if both its buckets and the stash are full, so any fifteen tags fit.
 - If `rebuilt` succeeds, the new table has just the same tags, runners and size. It always succeeds for up to fifteen tags.
-- `get` and `get_pack` give the answer of a plain search of the stash and the tag's two buckets, so no other bucket affects it. The work of `get` has a fixed limit, by Stet's count of steps, however large or full the table is.
+- `get` and `get_pack` give the answer of a plain search of the stash and the tag's two buckets, so no other bucket affects it. `get` calls each of the buckets' search functions at most four times, however large or full the table is.
 - No two tags have the same hash, and a tag's two buckets are different ones. In a large table, either home and the bits stored there give back the whole tag, and each tag that's in its second home has its mark in the first.
 - `get`, `get_pack`, `insert`, `remove` and `rebuilt` always end, and the first four never allocate in a native build.
 - Those calls and `TagTable(…)` never panic, if a pack's two slices have the same size and a capacity is at most 2^48. Those two conditions are checked at run time. Running out of memory isn't covered.

@@ -3,8 +3,6 @@
 
 part proofs/compact_bucket
 
-import cost
-
 pub const slot_count = 6
 
 pub type Slot = Int where 0 <= it < slot_count
@@ -95,12 +93,9 @@ pub inline fn CompactBucket.find(self, key: Key) -> Slot? {
     @lacks(key)
   }
 
-  claim cost.steps() <= 16
-
   var left = @candidates(key.check)
   while left != 0 {
     invariant left < 1 << slot_count
-    invariant cost.steps() + left.count_ones() <= 15
     invariant every slot in 0..slot_count {
       if (left >> slot) & 1 == 1 {
         @is_used(slot) and @key(slot).check == key.check

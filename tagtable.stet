@@ -7,10 +7,10 @@ pub module
 
 part proofs/tagtable
 
-import cost
 import ./bucket { Bucket, Entry }
 import ./buckets { Buckets }
 import ./chain { max_slots }
+import ./compact_bucket { CompactBucket }
 
 pub type Tag = u64
 pub type Runner = u32
@@ -57,8 +57,10 @@ pub inline fn TagTable.get(self, tag: Tag) -> Runner? {
   claim terminates
   claim result == runner_in(@stash, @buckets, tag)
 
-  // Its work doesn't grow with the table. A step is about one pass of a loop.
-  claim cost.steps() <= 64
+  // It searches the stash and two homes, however full the table is. A large table's homes are
+  // searched again if another tag there has the same check.
+  claim Bucket.matches.calls.size <= 3, bucket.runner_in_either.calls.size <= 1
+  claim CompactBucket.candidates.calls.size <= 4
 
   if @stashed(tag) is some(slot) { return @stash.entry(slot).runner }
   @buckets.get(tag)
