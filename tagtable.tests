@@ -94,6 +94,15 @@ test "nine-tenths of the slots can be filled, whatever the tags have in common" 
   expect_same(tags, model)
 }
 
+test "a marathon's tags fit, though each has its serial number in two places" {
+  var tags = TagTable(50_000)
+  for serial in 0..50_000 {
+    tags.insert((u64(serial) << 46) | (u64(serial) << 13), u32(serial))
+  }
+
+  expect tags.size == 50_000
+}
+
 test "a table that's filled until it refuses loses nothing" {
   var tags = TagTable(900, seed: u64(each(0..4))), model = Map<Tag, Runner>()
   for serial in 0..1020 {
