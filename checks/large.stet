@@ -14,7 +14,9 @@ fn fill(capacity: Size, seed: u64, tag_of: fn(u64) -> Tag) {
   var tags = TagTable(capacity, seed)
   for serial in 0..capacity {
     tags.insert(tag_of(u64(serial)), 0) catch _ {
-      panic("a table for {capacity} tags, with seed {seed}, refused one at {tags.size}")
+      // An optimized build leaves the values out of a panic's message.
+      Log.line("a table for {capacity} tags, with seed {seed}, refused one at {tags.size}")
+      panic("wrong: a refusal")
     }
   }
 
@@ -29,6 +31,21 @@ fn fill_with_patterns(capacity: Size, rounds: Int, edit rng: random.Rng) {
       fill(capacity, seed, serial => prefix +% (serial << shift))
       fill(capacity, seed, serial => prefix +% serial *% stride)
       fill(capacity, seed, serial => ((serial >> 4) << max(shift, 4)) | (serial & 15))
+    }
+  }
+}
+
+// One part of a tag may follow from another, and a hash that merges the two could lose them both.
+// So this tries a serial number at every pair of places, both added and merged.
+fn fill_with_repeats(capacity: Size, rounds: Int, edit rng: random.Rng) {
+  for _ in 0..rounds {
+    for high in 1..=64 - capacity.bit_width() {
+      for low in 0..high {
+        (seed, prefix) = (rng.next(), rng.next())
+        fill(capacity, seed, serial => prefix ^ (serial << high) ^ (serial << low))
+        fill(capacity, seed, serial => (serial << high) +% (serial << low))
+        fill(capacity, seed, serial => prefix +% (serial << high) +% (serial << low))
+      }
     }
   }
 }
@@ -80,6 +97,9 @@ fn main() {
   fill_with_patterns(4500, rounds: 20, edit rng)
   fill_with_patterns(50_000, rounds: 2, edit rng)
   fill_with_patterns(compact_capacity, rounds: 1, edit rng)
+  fill_with_repeats(450, rounds: 20, edit rng)
+  fill_with_repeats(4500, rounds: 4, edit rng)
+  fill_with_repeats(50_000, rounds: 1, edit rng)
   for capacity in [50_000, compact_capacity - 1, compact_capacity, 1_000_003] {
     compare_with_map(capacity, edit rng)
   }
