@@ -2,11 +2,13 @@
 
 pub type Scrambler { key: u64 }
 
-// These are odd, so neither loses a bit.
-const first_multiplier: u64 = 0x9e37_79b9_7f4a_7c15
+// These are odd, so none loses a bit.
+const first_multiplier: u64 = 0x94d0_49bb_1331_11eb
+const middle_multiplier: u64 = 0x9e37_79b9_7f4a_7c15
 const last_multiplier: u64 = 0xbf58_476d_1ce4_e5b9
 
 const first_inverse = inverse_of(first_multiplier)
+const middle_inverse = inverse_of(middle_multiplier)
 const last_inverse = inverse_of(last_multiplier)
 
 pub fn Scrambler.new(seed: u64) -> Scrambler {
@@ -14,15 +16,15 @@ pub fn Scrambler.new(seed: u64) -> Scrambler {
   Scrambler { key: fold(Scrambler { key: last_multiplier }.hash(seed)) }
 }
 
-// Every step is needed. Without one of the folds, or with a rotation or a byte swap in its place,
-// some runs of serial numbers crowd together, and are refused before a table is nine-tenths full.
+// With only one fold, some runs of serial numbers crowd together, and are refused before a table is
+// nine-tenths full. A product comes first, since a fold can cancel a number that's in a tag twice.
 pub fn Scrambler.hash(self, tag: u64) -> u64 {
-  fold((fold(tag) ^ @key) *% first_multiplier) *% last_multiplier
+  fold(fold((tag ^ @key) *% first_multiplier) *% middle_multiplier) *% last_multiplier
 }
 
 // Undoes `hash`.
 pub fn Scrambler.tag(self, hash: u64) -> u64 {
-  fold((fold(hash *% last_inverse) *% first_inverse) ^ @key)
+  (fold(fold(hash *% last_inverse) *% middle_inverse) *% first_inverse) ^ @key
 }
 
 // A product only carries changes upward, so this brings the high bits down. It undoes itself.
@@ -40,8 +42,11 @@ fn inverse_of(odd: u64) -> u64 {
 pub proof fn hash_is_undone(scrambler: Scrambler, tag: u64) {
   claim scrambler.tag(scrambler.hash(tag)) == tag
 
-  keyed = fold(tag) ^ scrambler.key
-  product_is_undone(fold(keyed *% first_multiplier), last_multiplier, last_inverse)
+  keyed = tag ^ scrambler.key
+  mixed = fold(keyed *% first_multiplier)
+  product_is_undone(fold(mixed *% middle_multiplier), last_multiplier, last_inverse)
+  fold_is_undone(mixed *% middle_multiplier)
+  product_is_undone(mixed, middle_multiplier, middle_inverse)
   fold_is_undone(keyed *% first_multiplier)
   product_is_undone(keyed, first_multiplier, first_inverse)
 }
@@ -50,10 +55,13 @@ pub proof fn hash_is_undone(scrambler: Scrambler, tag: u64) {
 pub proof fn tag_is_undone(scrambler: Scrambler, hash: u64) {
   claim scrambler.hash(scrambler.tag(hash)) == hash
 
-  keyed = fold(hash *% last_inverse) *% first_inverse
-  fold_is_undone(keyed ^ scrambler.key)
+  mixed = fold(hash *% last_inverse) *% middle_inverse
+  keyed = fold(mixed) *% first_inverse
   prove (keyed ^ scrambler.key) ^ scrambler.key == keyed
-  product_is_undone(fold(hash *% last_inverse), first_inverse, first_multiplier)
+  product_is_undone(fold(mixed), first_inverse, first_multiplier)
+  fold_is_undone(mixed)
+  product_is_undone(fold(hash *% last_inverse), middle_inverse, middle_multiplier)
+  fold_is_undone(hash *% last_inverse)
   product_is_undone(hash, last_inverse, last_multiplier)
 }
 
