@@ -2,7 +2,11 @@
 // when a call first touches it, and that call takes about as long as a hundred others.
 
 import io
-import tagtable { TagTable }
+import tagtable { Runner, Tag, TagTable }
+
+const pack_size = 16
+
+type Origin = new | copied | rebuilt
 
 // The tenth field of this file counts the times that the system has had to supply a page.
 fn page_faults() -> Int {
@@ -10,22 +14,46 @@ fn page_faults() -> Int {
   status.split(' ').get(9)?.to_int() else panic("Linux gives a count there")
 }
 
-fn faults_in_lookups(tags: TagTable) -> Int {
+// Makes each kind of call, all over the table.
+fn faults_in_calls(edit tags: TagTable) -> Int {
+  var runners: [Runner?; pack_size] = [none; pack_size]
   before = page_faults()
-  for tag in 0..100_000 {
-    if tags.get(u64(tag)) is not none { panic("wrong: a stray") }
+  for serial in 0..100_000 {
+    tag: Tag = u64(serial)
+    if tags.get(tag) is not none { panic("wrong: a stray") }
+    tags.insert(tag, 1)
+    tags.get_pack([tag; pack_size], edit runners)
+    if tags.remove(tag) != runners[0] { panic("wrong: a runner") }
   }
 
   page_faults() - before
 }
 
 fn main() -> u8 {
-  // The program's own code and stack are supplied by pages too, so the best of three counts. The
-  // tables are all kept, so that none gets memory that another has used.
-  tables = List.filled_by(3, _ => TagTable(50_000))
-  faults = tables.map(tags => faults_in_lookups(tags))
-  if faults.has(0) { return 0 }
+  // The tables are all kept, so that none gets memory that another has used.
+  var tables = List<TagTable>(), status: u8 = 0
+  for capacity in [900, 50_000, 707_787, 707_788, 2_000_000] {
+    tables.push(TagTable(capacity))
+    original = tables.size - 1
+    for origin in Origin.all {
+      // The program's own code and stack take faults too, so the best of three tables counts.
+      var faults = List<Int>()
+      for _ in 0..3 {
+        tables.push(match origin {
+          :new => TagTable(capacity)
+          :copied => copy tables[original]
+          :rebuilt => tables[original].rebuilt(capacity, seed: 1)
+        })
 
-  Log.line("lookups in three new tables waited for {faults} pages")
-  1
+        faults.push(faults_in_calls(edit tables[tables.size - 1]))
+      }
+
+      if not faults.has(0) {
+        Log.line("calls on {origin} tables for {capacity} tags waited for {faults} pages")
+        status = 1
+      }
+    }
+  }
+
+  status
 }
