@@ -36,7 +36,10 @@ pub fn CompactBuckets.new(slots: Size, seed: u64) -> CompactBuckets {
   claim every tag: u64 { result.runner_of(tag) is none }
 
   count = 2 * slots.ceil_div(2 * slot_count)
-  CompactBuckets { scrambler: Scrambler(seed), list: List.filled(count, CompactBucket.new()) }
+
+  // As in wide.stet, `filled_by` writes every page now, so that no lookup has to wait for one.
+  list = List.filled_by(count, _ => CompactBucket.new())
+  CompactBuckets { scrambler: Scrambler(seed), list }
 }
 
 // This and `opposite` aren't `inline`, so that their claims take guards out of a caller's loop.

@@ -26,7 +26,10 @@ pub fn WideBuckets.new(slots: Size, seed: u64) -> WideBuckets {
 
   placement = Placement(half: slots.ceil_div(2 * slot_count), seed)
   count = max(placement.bucket_count(), min_list_size)
-  WideBuckets { placement, list: List.filled(count, Bucket.new()) }
+
+  // `List.filled` wouldn't write these zeros, and a lookup would then wait for the system to supply
+  // their pages. test/paging.sh checks that none does.
+  WideBuckets { placement, list: List.filled_by(count, _ => Bucket.new()) }
 }
 
 pub inline fn WideBuckets.get(self, tag: u64) -> u32? {
