@@ -12,6 +12,7 @@ pub fn Buckets.new(slots: Size, seed: u64) -> Buckets {
   require slots > 0
   claim result.is_valid() and result.entry_count() == 0
   claim every tag: u64 { result.runner_of(tag) is none }
+  claim if slots % 10 == 0 { slots <= result.usable_slots() <= slots + 10 }
 
   if slots < compact.min_slots {
     :wide(WideBuckets(slots, seed))
@@ -37,6 +38,8 @@ pub inline fn Buckets.get_pack(self, tags: [u64], edit runners: [u32?]) {
 }
 
 pub inline fn Buckets.put(edit self, entry: Entry) -> Outcome {
+  claim @usable_slots() == (old self).usable_slots()
+
   match edit self {
     :wide(buckets) => buckets.put(entry)
     :compact(buckets) => buckets.put(entry)
@@ -86,6 +89,16 @@ pub spec fn Buckets.entry_count(self) -> Int {
   match self {
     :wide(buckets) => buckets.entry_count()
     :compact(buckets) => buckets.entry_count()
+  }
+}
+
+// The slots in all the buckets, apart from those that pad a tiny table's list.
+pub spec fn Buckets.usable_slots(self) -> Int {
+  opaque
+
+  match self {
+    :wide(buckets) => buckets.placement.bucket_count() * bucket.slot_count
+    :compact(buckets) => buckets.list.size * compact_bucket.slot_count
   }
 }
 

@@ -27,6 +27,9 @@ pub type TagTable { buckets: Buckets, stash: Bucket, slots: Int, pub readonly si
   claim @buckets.is_valid() and is_stash_for(@stash, @buckets)
   claim @size == @buckets.entry_count() + @stash.size
 
+  // The slots that it counts are really there.
+  claim @slots <= @buckets.usable_slots() <= @slots + 10
+
 // There was no room for a new tag.
 pub data Full { tag: Tag }
 
@@ -188,6 +191,7 @@ fn add_to_stash(edit stash: Bucket, edit buckets: Buckets, entry: Entry) -> Bool
   proved require runner_in(stash, buckets, entry.tag) is none
   claim never panics
   claim buckets.is_valid() and is_stash_for(stash, buckets)
+  claim buckets.usable_slots() == (old buckets).usable_slots()
   claim buckets.entry_count() + stash.size
     == (old buckets).entry_count() + old stash.size + Int(result)
   claim if result {

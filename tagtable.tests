@@ -233,7 +233,7 @@ test "a large table stashes, refuses and is rebuilt as a small one is" {
   var tags = TagTable(0), model = Map<Tag, Runner>()
   large = compact.CompactBuckets(min_slots, seed: 0)
   rivals = List.filled_by(18, variant => tag_between(large, 2, 5, variant))
-  tags.buckets = :compact(large)
+  (tags.buckets, tags.slots) = (:compact(large), min_slots)
   for at, tag in rivals { insert_in_both(edit tags, edit model, tag, u32(at)) }
   expect tags.size == 17 and tags.stash_size() == 5
 
