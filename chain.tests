@@ -1,4 +1,6 @@
+import random
 import ./bucket { Bucket, Entry, slot_count }
+import ./compact { CompactBuckets, min_slots, tag_between }
 import ./wide { WideBuckets }
 
 // Fills some buckets so that the only way out of 0 and 8 is along `path`, which starts at one of
@@ -46,4 +48,44 @@ test "the shortest chain is found, and moves each entry to its other home" {
 test "the search gives up if the nearest room is five moves away" {
   buckets = corridor([0, 9, 1, 10, 2, 11], slot: each(0..5))
   expect find(buckets, (0, 8)) is none
+}
+
+// The fewest moves that would free a slot in one of these full homes, by a plain search. It's none
+// if that takes more than four.
+fn fewest_moves<B: Searchable>(buckets: B, homes: (Size, Size)) -> Int? {
+  var reached = Set.of([homes.0, homes.1])
+  for moves in 1..=4 {
+    for bucket in reached.keys() {
+      for slot in 0..buckets.slots_per_bucket() {
+        reached.add(buckets.other_home(Place { bucket, slot }))
+      }
+    }
+
+    if reached.any(bucket => buckets.has_room(bucket)) { return moves }
+  }
+
+  none
+}
+
+fn expect_shortest<B: Searchable>(buckets: B, homes: (Size, Size)) {
+  if buckets.has_room(homes.0) or buckets.has_room(homes.1) { return }
+  expect find(buckets, homes)?.size == fewest_moves(buckets, homes)
+}
+
+test "the search finds the shortest chain that there is, in a small table" (seed: u64) {
+  var buckets = WideBuckets(600, seed)
+  for tag in 0..610 {
+    expect_shortest(buckets, buckets.placement.homes(u64(tag)))
+    _ = buckets.put(Entry { tag: u64(tag), runner: 1 })
+  }
+}
+
+test "the search finds the shortest chain that there is, in a corner of a large table" (seed: u64) {
+  var buckets = CompactBuckets(min_slots, seed), rng = random.new(seed)
+  for variant in 0..730 {
+    (even, odd) = (2 * rng.below(60), 2 * rng.below(60) + 1)
+    (first, second) = if rng.chance(0.5) { (even, odd) } else { (odd, even) }
+    expect_shortest(buckets, (first, second))
+    _ = buckets.put(Entry { tag: tag_between(buckets, first, second, variant), runner: 1 })
+  }
 }
