@@ -152,7 +152,6 @@ simd fn CompactBuckets.get_group(self, tags: [u64], edit runners: [u32?]) {
 
     // A stray gets the last slot, and what's read there is thrown away.
     slot = (found | (1 << (slot_count - 1))).trailing_zeros()
-    prove if found != 0 { slot == found.trailing_zeros() }
     runner = one.runner(slot)
     runners[at] = if found != 0 { runner } else { none }
 

@@ -42,6 +42,7 @@ fn inverse_of(odd: u64) -> u64 {
 pub proof fn hash_is_undone(scrambler: Scrambler, tag: u64) {
   claim scrambler.tag(scrambler.hash(tag)) == tag
 
+  // Each step of the hash is undone in turn, from the last to the first.
   keyed = tag ^ scrambler.key
   mixed = fold(keyed *% first_multiplier)
   product_is_undone(fold(mixed *% middle_multiplier), last_multiplier, last_inverse)
@@ -55,6 +56,7 @@ pub proof fn hash_is_undone(scrambler: Scrambler, tag: u64) {
 pub proof fn tag_is_undone(scrambler: Scrambler, hash: u64) {
   claim scrambler.hash(scrambler.tag(hash)) == hash
 
+  // The same steps, from the first to the last.
   mixed = fold(hash *% last_inverse) *% middle_inverse
   keyed = fold(mixed) *% first_inverse
   prove (keyed ^ scrambler.key) ^ scrambler.key == keyed

@@ -162,7 +162,6 @@ pub fn TagTable.rebuilt(self, capacity: Size, seed: u64) -> TagTable fails Full 
     }
 
     proof buckets.counts_carry_over(@buckets, at)
-    prove every tag: Tag { @is_stored_if_known(tag) } by { known_tag_is_stored(self, tag) }
   }
 
   prove every tag: Tag { @is_stored_if_known(tag) } by { known_tag_is_stored(self, tag) }

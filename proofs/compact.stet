@@ -289,8 +289,6 @@ proof fn used_slot_is_found(buckets: CompactBuckets, place: Place) {
   compact_bucket.search_finds_any_slot(one, home.key)
   homes_are_a_pair(buckets, tag, home)
   tag_is_in_one_home(buckets, tag)
-  unfold buckets.is_home(tag, home)
-  unfold buckets.place_of(tag)
 }
 
 pub proof fn known_tag_is_stored(buckets: CompactBuckets, tag: u64) {
