@@ -32,15 +32,15 @@ This prints `runner 101`, `a stray` and `runner 102`.
 
 | Call | What it does |
 |-|-|
-| `TagTable(capacity, seed = 0)` | Makes a table that's at most nine-tenths full with `capacity` tags, at about 14 bytes a tag, or 12 from 707,788 tags up. It never grows by itself. |
+| `TagTable(capacity, seed = 0)` | Makes a table that's at most nine-tenths full with `capacity` tags, at about 14 bytes a tag, or 12 from 707,788 tags up. It takes all that memory at once, and never grows by itself. |
 | `get(tag)` | Returns the runner, or none for a stray. |
-| `get_pack(tags, edit runners)` | Looks up many tags, into a slice of the same size. It's faster than `get` for eight tags or more, and twice as fast in a table of millions. |
+| `get_pack(tags, edit runners)` | Looks up many tags, into a slice of the same size. It's faster than `get` for a dozen tags or more, and twice as fast for a hundred in a table of millions. |
 | `insert(tag, runner)` | Adds a tag, or changes its runner. If there's no room for a new tag, it fails with `Full` and changes nothing. |
 | `remove(tag)` | Takes a tag out, and returns its runner or none. |
 | `rebuilt(capacity, seed)` | Returns a new table with the same entries, or fails with `Full`. |
 | `size`, `slot_count()` | How many tags it holds, and how many slots it has for them. |
 
-A large table first refuses a tag at about 99% full. A refusal below `capacity` is possible but rare: in seven million trial fills at ten sizes it happened once, in a table for 45 tags. After one, call `rebuilt` with another seed or a larger capacity. The hash isn't cryptographic, so someone who chooses the tags could cause refusals, but not wrong answers or longer lookups.
+A large table first refuses a tag at about 99% full. A refusal below `capacity` is possible but rare: in twenty million trial fills at ten sizes it happened five times, all in tables for fewer than 70 tags. After one, call `rebuilt` with another seed or a larger capacity. The hash isn't cryptographic, so someone who chooses the tags could cause refusals, but not wrong answers or longer lookups.
 
 ## How it works
 
@@ -57,6 +57,8 @@ A table's capacity decides which of two kinds of bucket it has (buckets.stet).
 | A lookup reads | Both homes, without a branch | The first home, and the second only if a mark in the first says that the tag may be there |
 
 Stet has no way to ask for an alignment. On x86-64 Linux, its allocator has started every list of more than twenty buckets that was tried on a cache line, but not every shorter one. So even a tiny table has a list of 32, which takes 2 KB. The stash is part of the table's own record, and may lie across two lines.
+
+If you build your program as a library for another language, its memory may come from the host instead. A C library's comes from malloc, which usually starts the list partway into a line. The answers are the same, but each bucket then lies across two lines. To avoid that, give the library's `use_allocator` functions that align to 64 bytes, as checks/watcher.c does.
 
 ## The demo and the benchmarks
 
@@ -80,7 +82,8 @@ These are means from bench/load.stet, on one core of a shared Xeon server, with 
 ## What's proved, and what's tested
 
 Proved, for both kinds of table and any seed, tags and order of calls:
-- A new table is empty. After `insert`, the tag gives that runner. `remove` returns the tag's runner, and the tag then gives none. Neither changes what any other tag gives, however many entries move. So a tag gives its latest runner, and a stray or a removed tag gives none.
+- A new table is empty, and has ten slots for each nine tags of its capacity, or more. Every table really has the slots that `slot_count` says, and at most ten more.
+- After `insert`, the tag gives that runner. `remove` returns the tag's runner, and the tag then gives none. Neither changes what any other tag gives, however many entries move. So a tag gives its latest runner, and a stray or a removed tag gives none.
 - A tag that gives a runner is stored in exactly one slot, of its two buckets or the stash. Nothing else is stored, and `size` counts those slots.
 - An insertion that's refused leaves the table exactly as it was, and so does a removal that returns none. Only a new tag is refused, and only if both its buckets and the stash are full, so any fifteen tags fit.
 - If `rebuilt` succeeds, the new table has just the same tags, runners and size. It always succeeds for up to fifteen tags.
@@ -92,11 +95,11 @@ Proved, for both kinds of table and any seed, tags and order of calls:
 The main claims are in tagtable.stet and proofs/tagtable.stet, and `stet prove --list-claims` lists them. A build keeps some tests of indexes and counts, though they're proved never to fail. A program that imports the package proves about twenty of its claims again, the first time that it runs `stet prove`.
 
 Only tested:
-- That there's room for more than fifteen tags. The proofs show that any chain of moves that's found is safe, but not that the search finds one. Tests cover chains of up to four moves, a stashed tag going home, and filling tables to nine-tenths with many patterns of serial numbers (test/large.sh).
-- That a table has as many slots as `slot_count` says, and that the same seed and calls give the same table.
+- That there's room for more than fifteen tags. The proofs show that any chain of moves that's found is safe, but not that the search finds one. Tests compare the search with a plain one, and cover a stashed tag going home, and filling tables to nine-tenths with many patterns of serial numbers (test/large.sh).
+- That the same seed and calls give the same table.
 - That a bucket takes 64 bytes, and starts on a cache line. test/alignment.py looks at 918 tables in a running program, including copies and rebuilt ones. It needs Python, and only runs on Linux.
+- That a lookup doesn't load a third bucket and then ignore it. test/two_buckets.sh watches which pages each lookup reads, so it can't see a prefetch. It needs a C compiler, and only runs on Linux.
+- That no lookup, insertion or removal waits for the system to supply a page of the table (test/paging.sh, on Linux).
 - That tens of millions of lookups, or a few million insertions, take under a minute (test/full_size.sh).
-
-That a lookup doesn't load a third bucket and then ignore it is neither proved nor tested. It would only show in the times.
 
 The tests also compare the table with a Map, on generated steps, on hand-made collisions and at full size.

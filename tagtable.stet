@@ -69,8 +69,9 @@ pub inline fn TagTable.get(self, tag: Tag) -> Runner? {
   @buckets.get(tag)
 }
 
-// Looks up a whole pack of tags, and sets `runners[i]` to `get(tags[i])`. This is faster than
-// calling `get` for each, most of all in a large table, where it waits for many buckets at once.
+// Looks up a whole pack of tags, and sets `runners[i]` to `get(tags[i])`. For a dozen tags or
+// more, this is faster than calling `get` for each, most of all in a large table, where it waits
+// for many buckets at once.
 pub fn TagTable.get_pack(self, tags: [Tag], edit runners: [Runner?]) {
   require runners.size == tags.size
   claim never allocates

@@ -1,5 +1,5 @@
-// Times the load in TICKET.md: a race day, and then a season's register three times over. Only the
-// calls on the table are timed. It panics if their answers don't add up.
+// Times a race day, and then a season's register three times over. Only the calls on the table are
+// timed. It panics if their answers don't add up.
 
 import random
 import tagtable { Runner, Tag, TagTable }
