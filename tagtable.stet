@@ -15,6 +15,9 @@ import ./compact_bucket { CompactBucket }
 pub type Tag = u64
 pub type Runner = u32
 
+// One line of a start list or a listing, written `Row { tag, runner }`.
+pub type Row = Entry
+
 // A list has no more items than this, and a table for so many tags would take petabytes.
 pub const max_capacity = 1 << 48
 
@@ -167,6 +170,22 @@ pub fn TagTable.rebuilt(self, capacity: Size, seed: u64) -> TagTable fails Full 
 
   prove every tag: Tag { @is_stored_if_known(tag) } by { known_tag_is_stored(self, tag) }
   fresh
+}
+
+// Lists every tag that's present, with its runner, in ascending order of tag.
+pub fn TagTable.list(self) -> List<Row> { @entries().sorted_by(row => row.tag) }
+
+// The entries in the order of their slots.
+fn TagTable.entries(self) -> List<Entry> {
+  var entries = List<Entry>()
+  entries.reserve(@size)
+  for at in 0..@buckets.count() + 1 {
+    for slot in 0..max_slots {
+      if @entry_at(at, slot) is some(entry) { entries.push(entry) }
+    }
+  }
+
+  entries
 }
 
 // What's stored in one slot of a bucket. The stash counts as the bucket after the last.

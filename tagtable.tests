@@ -14,12 +14,15 @@ fn TagTable.stored(self) -> List<Entry> {
 
 fn TagTable.stash_size(self) -> Int { @stash.size }
 
-// The table stores just what the model does, once each, and finds all of it.
+fn pairs_of(rows: [Row]) -> List<(Tag, Runner)> { rows.map(row => (row.tag, row.runner)) }
+
+// The table stores just what the model does, once each, and finds and lists all of it.
 fn expect_same(tags: TagTable, model: Map<Tag, Runner>) {
   stored = tags.stored()
   expect tags.size == model.size and stored.size == model.size
   expect Map.of(stored, entry => (entry.tag, entry.runner)) == model
   for tag, runner in model { expect tags.get(tag) == runner }
+  expect pairs_of(tags.list()) == model.map((tag, runner) => (tag, runner)).sorted()
 
   var runners = List<Runner?>.filled(model.size, none)
   tags.get_pack(model.keys(), edit runners)
@@ -256,6 +259,16 @@ test "the same capacity, seed and calls give the same table and the same refusal
 
 test "a refusal names the tag" {
   expect "{Full { tag: 0xe200_0001 }}" == "the table has no room for tag 00000000e2000001"
+}
+
+test "a listing is in ascending order of tag, in either kind of table" {
+  var tags = TagTable(each(9, large_capacity))
+  expect tags.list().is_empty()
+
+  for tag in [u64(1) << 63, 30, u64.max_value(), 0, 8, 7] { tags.insert(tag, 3) }
+  tags.insert(30, 4)
+  _ = tags.remove(8)
+  expect pairs_of(tags.list()) == [(0, 3), (7, 3), (30, 4), (1 << 63, 3), (u64.max_value(), 3)]
 }
 
 // The tables are tiny and the tags are few, so that steps often meet the same tag or a full table.
