@@ -40,6 +40,16 @@ Full is Shown {
   fn text(self) -> Text { "the table has no room for tag {@tag.hex(16)}" }
 }
 
+// A start list gives a tag to one runner in `first_row`, and to another in `row`. Both count
+// from 0.
+pub data Conflict { tag: Tag, first_row: Size, row: Size }
+
+Conflict is Shown {
+  fn text(self) -> Text {
+    "rows {@first_row} and {@row} give tag {@tag.hex(16)} to different runners"
+  }
+}
+
 // Makes an empty table that will be at most nine-tenths full when it holds `capacity` tags. This is
 // all the memory it will ever use. The seed decides which tags share buckets.
 pub fn TagTable.new(capacity: Size, seed: u64 = 0) -> TagTable {
@@ -50,6 +60,25 @@ pub fn TagTable.new(capacity: Size, seed: u64 = 0) -> TagTable {
 
   slots = 10 * max(capacity.ceil_div(9), 1)
   TagTable { buckets: Buckets(slots, seed), stash: Bucket.new(), slots, size: 0 }
+}
+
+// Makes the table that inserting these rows in order would give. A row may repeat an earlier one
+// exactly. The first that gives a tag to a second runner, or finds no room, fails the call.
+pub fn TagTable.from_start_list(rows: [Row], capacity: Size, seed: u64 = 0) -> TagTable
+    fails Conflict | Full {
+  require capacity <= max_capacity
+
+  var tags = TagTable(capacity, seed)
+  for at, row in rows {
+    if tags.get(row.tag) is some(runner) and runner != row.runner {
+      first_row = rows.find_where(other => other.tag == row.tag) else panic("this row has the tag")
+      fail Conflict { tag: row.tag, first_row, row: at }
+    }
+
+    tags.insert(row.tag, row.runner)
+  }
+
+  tags
 }
 
 // How many tags the buckets would hold if every slot were used. It doesn't count the stash, or the

@@ -321,3 +321,61 @@ test "it behaves like a Map" (capacity: SmallCapacity, seed: u64, steps: List<St
     expect tags.get(tag) == model.get(tag) and runners[at] == model.get(tag)
   }
 }
+
+fn rows_of(pairs: [(Tag, Runner)]) -> List<Row> {
+  pairs.map(((tag, runner)) => Row { tag, runner })
+}
+
+// The rows (1, 101), (2, 102) and so on.
+fn numbered_rows(count: Size) -> List<Row> {
+  List.filled_by(count, at => Row { tag: u64(at + 1), runner: u32(at + 101) })
+}
+
+test "a start list may repeat a row, and give a runner several tags" {
+  (last_tag, last_runner) = (u64.max_value(), u32.max_value())
+  rows = rows_of([(30, 3), (last_tag, 0), (0, last_runner), (30, 3), (7, 3)])
+  tags = TagTable.from_start_list(rows, 9)
+  expect tags.size == 4 and tags.slot_count() == 10
+  expect pairs_of(tags.list()) == [(0, last_runner), (7, 3), (30, 3), (last_tag, 0)]
+  expect TagTable.from_start_list(rows, large_capacity, seed: 5).list() == tags.list()
+}
+
+test "a start list fails at its first conflict, and names the tag's first row" {
+  rows = rows_of([(5, 1), (6, 2), (6, 2), (6, 9), (5, 8)])
+  expect TagTable.from_start_list(rows, 9) fails Conflict { tag: 6, first_row: 1, row: 3 }
+  expect "{Conflict { tag: 6, first_row: 1, row: 3 }}"
+    == "rows 1 and 3 give tag 0000000000000006 to different runners"
+}
+
+test "a start list fails for lack of room or for a conflict, whichever comes first" {
+  var rows = numbered_rows(16) + rows_of([(1, 999)])
+  expect TagTable.from_start_list(rows, 0) fails Full { tag: 16 }
+  rows.swap(15, 16)
+  expect TagTable.from_start_list(rows, 0) fails Conflict { tag: 1, first_row: 0, row: 15 }
+}
+
+test "a start list is taken as its rows would be, one by one" (
+  capacity: SmallCapacity,
+  seed: u64,
+  count: SmallCapacity,
+  late: [(FewTags, Bool)],
+) {
+  rows = numbered_rows(count)
+    + late.map(((tag, is_usual)) => Row { tag, runner: if is_usual { u32(tag + 100) } else { 0 } })
+  var tags = TagTable(capacity, seed), first_rows = Map<Tag, Int>()
+  for at, one in rows {
+    first = first_rows.get_or_insert(one.tag, at)
+    if rows[first].runner != one.runner {
+      expect TagTable.from_start_list(rows, capacity, seed) fails Conflict { tag, first_row, row }
+        and (tag, first_row, row) == (one.tag, first, at)
+      return
+    }
+
+    tags.insert(one.tag, one.runner) catch _ {
+      expect TagTable.from_start_list(rows, capacity, seed) fails Full { tag } and tag == one.tag
+      return
+    }
+
+    expect TagTable.from_start_list(rows[..at + 1], capacity, seed) == tags
+  }
+}
