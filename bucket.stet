@@ -118,6 +118,13 @@ pub inline fn Bucket.push(edit self, entry: Entry) {
   @set(@size - 1, entry)
 }
 
+// Pushes the entry if that would put it in this slot, and otherwise returns false.
+pub fn Bucket.push_at(edit self, slot: Size, entry: Entry) -> Bool {
+  if slot != @size or not @has_room() { return false }
+  @push(entry)
+  true
+}
+
 // The last entry moves into the gap, and its slot is cleared.
 pub fn Bucket.remove(edit self, slot: Slot) -> Entry {
   spec was = old self

@@ -36,6 +36,12 @@ test "the zeros in an unused slot aren't taken for tag 0" {
 
 test "every bit of a tag counts" { expect bucket_of([0]).matches(u64(1) << each(0..64)) == 0 }
 
+test "an entry can't be put over another, after a gap or past the end" {
+  (size, slot) = (each(0..=5), each(0..=6))
+  var bucket = bucket_of(List.filled_by(size, at => u64(at)))
+  expect bucket.push_at(slot, Entry { tag: 15, runner: 1 }) == (slot == size and size < 5)
+}
+
 test "a removal closes the gap" {
   var bucket = bucket_of([10, 11, 12])
   expect bucket.remove(0) == Entry { tag: 10, runner: 100 }

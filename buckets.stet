@@ -46,6 +46,17 @@ pub inline fn Buckets.put(edit self, entry: Entry) -> Outcome {
   }
 }
 
+// Stores a new tag in just this slot. Returns false if the bucket isn't one of the tag's homes, or
+// can't use that slot next.
+pub fn Buckets.put_at(edit self, at: Size, slot: Size, entry: Entry) -> Bool {
+  require at < @count(), slot < max_slots
+
+  match edit self {
+    :wide(buckets) => buckets.put_at(at, slot, entry)
+    :compact(buckets) => buckets.put_at(at, slot, entry)
+  }
+}
+
 pub inline fn Buckets.remove(edit self, tag: u64) -> u32? {
   match edit self {
     :wide(buckets) => buckets.remove(tag)

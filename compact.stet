@@ -239,6 +239,18 @@ fn CompactBuckets.put_anywhere(edit self, first: Home, runner: u32) -> Outcome {
   :added
 }
 
+pub fn CompactBuckets.put_at(edit self, at: Size, slot: Size, entry: Entry) -> Bool {
+  require at < @list.size, slot < slot_count
+
+  first = @first_home(entry.tag)
+  home = if at == first.bucket { first } else { @opposite(first) }
+  if at != home.bucket or @list[at].is_used(slot) { return false }
+
+  if home.key.is_away() { @list[first.bucket].mark(first.key) }
+  @list[at].fill(slot, home.key, entry.runner)
+  true
+}
+
 pub fn CompactBuckets.remove(edit self, tag: u64) -> u32? {
   spec was = old self
 

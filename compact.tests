@@ -102,6 +102,16 @@ test "a pack of any size gets each tag's runner, and none for each stray" {
   expect runners == pack.map(tag => model.get(tag))
 }
 
+test "a tag can be put in any unused slot of either home, and nowhere else" {
+  var buckets = CompactBuckets(min_slots, seed: 0)
+  (at, slot) = (each(2, 5), each(0..slot_count))
+  entry = Entry { tag: tag_between(buckets, 2, 5, 0), runner: 1 }
+  expect not buckets.put_at(3, slot, entry)
+  expect buckets.put_at(at, slot, entry)
+  expect not buckets.put_at(at, slot, Entry { tag: tag_between(buckets, 2, 5, 1), runner: 2 })
+  expect buckets.entry_at(at, slot) == entry and buckets.get(entry.tag) == 1
+}
+
 // Buckets that are odd and even by turns, and far enough apart that their tags get different marks.
 fn far_apart(number: Int) -> Size { number * 20_001 }
 

@@ -149,6 +149,12 @@ pub inline fn CompactBucket.push(edit self, key: Key, runner: u32) {
   proof slot_is_changed(was, self, (~flags).trailing_zeros())
 }
 
+// Like `push`, but for any unused slot, and not just the first.
+pub fn CompactBucket.fill(edit self, slot: Slot, key: Key, runner: u32) {
+  @set(slot, key, runner)
+  @set_flags(@flags() | (u32(1) << slot))
+}
+
 pub inline fn CompactBucket.remove(edit self, slot: Slot) -> u32 {
   spec was = old self
 

@@ -153,6 +153,11 @@ pub fn WideBuckets.put(edit self, entry: Entry) -> Outcome {
   :added
 }
 
+pub fn WideBuckets.put_at(edit self, at: Size, slot: Size, entry: Entry) -> Bool {
+  (first, second) = @placement.homes(entry.tag)
+  (at == first or at == second) and @list[at].push_at(slot, entry)
+}
+
 pub fn WideBuckets.remove(edit self, tag: u64) -> u32? {
   spec was = old self
 

@@ -21,3 +21,16 @@ test "the fast lookups agree with the plain one" (seed: u64, stored: [u64], stra
     expect buckets.get(tag) == buckets.plain_get(tag) and runners[at] == buckets.plain_get(tag)
   }
 }
+
+test "a tag can be put in the next slot of either home, and nowhere else" (tag: u64, seed: u64) {
+  empty = WideBuckets(20, seed)
+  (first, second) = empty.placement.homes(tag)
+  for at in 0..4 {
+    for slot in 0..=slot_count {
+      var buckets = copy empty
+      is_put = buckets.put_at(at, slot, Entry { tag, runner: 1 })
+      expect is_put == ((at == first or at == second) and slot == 0)
+      expect if is_put { buckets.get(tag) == 1 } else { buckets == empty }
+    }
+  }
+}
