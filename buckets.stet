@@ -21,6 +21,12 @@ pub fn Buckets.new(slots: Size, seed: u64) -> Buckets {
   }
 }
 
+// How many buckets a table with this many slots has.
+pub fn count_for(slots: Size) -> Size {
+  per_bucket = if slots < compact.min_slots { bucket.slot_count } else { compact_bucket.slot_count }
+  2 * slots.ceil_div(2 * per_bucket)
+}
+
 pub inline fn Buckets.get(self, tag: u64) -> u32? {
   match self {
     :wide(buckets) => buckets.get(tag)
