@@ -70,9 +70,10 @@ pub inline fn Buckets.remove(edit self, tag: u64) -> u32? {
   }
 }
 
+// It leaves out the empty buckets that pad a tiny table's list.
 pub fn Buckets.count(self) -> Size {
   match self {
-    :wide(buckets) => buckets.list.size
+    :wide(buckets) => buckets.placement.bucket_count()
     :compact(buckets) => buckets.list.size
   }
 }

@@ -11,6 +11,7 @@ import ./bucket { Bucket, Entry }
 import ./buckets { Buckets }
 import ./chain { max_slots }
 import ./compact_bucket { CompactBucket }
+import ./snapshot { Snapshot }
 
 pub type Tag = u64
 pub type Runner = u32
@@ -25,7 +26,13 @@ pub const max_capacity = 1 << 48
 const sure_to_fit = 15
 
 // The stash takes the tags that don't fit in their own buckets. It's nearly always empty.
-pub type TagTable { buckets: Buckets, stash: Bucket, slots: Int, pub readonly size: Size }
+pub type TagTable {
+  buckets: Buckets,
+  stash: Bucket,
+  slots: Int,
+  seed: u64,
+  pub readonly size: Size,
+}
   // No tag is stored twice, and each is where a lookup will find it.
   claim @buckets.is_valid() and is_stash_for(@stash, @buckets)
   claim @size == @buckets.entry_count() + @stash.size
@@ -50,6 +57,9 @@ Conflict is Shown {
   }
 }
 
+// Why `load` refused some bytes: `:not_a_saved_table`, `:unknown_version(number)` or `:damaged`.
+pub type LoadError = snapshot.LoadError
+
 // Makes an empty table that will be at most nine-tenths full when it holds `capacity` tags. This is
 // all the memory it will ever use. The seed decides which tags share buckets.
 pub fn TagTable.new(capacity: Size, seed: u64 = 0) -> TagTable {
@@ -58,8 +68,13 @@ pub fn TagTable.new(capacity: Size, seed: u64 = 0) -> TagTable {
   claim result.size == 0 and every tag: Tag { result.get(tag) is none }
   claim 10 * capacity <= 9 * result.slot_count()
 
-  slots = 10 * max(capacity.ceil_div(9), 1)
-  TagTable { buckets: Buckets(slots, seed), stash: Bucket.new(), slots, size: 0 }
+  TagTable.with_slots(10 * max(capacity.ceil_div(9), 1), seed)
+}
+
+fn TagTable.with_slots(slots: Size, seed: u64) -> TagTable {
+  require slots >= 10, slots % 10 == 0
+
+  TagTable { buckets: Buckets(slots, seed), stash: Bucket.new(), slots, seed, size: 0 }
 }
 
 // Makes the table that inserting these rows in order would give. A row may repeat an earlier one
@@ -203,6 +218,58 @@ pub fn TagTable.rebuilt(self, capacity: Size, seed: u64) -> TagTable fails Full 
 
 // Lists every tag that's present, with its runner, in ascending order of tag.
 pub fn TagTable.list(self) -> List<Row> { @entries().sorted_by(row => row.tag) }
+
+// Returns the bytes from which `load` makes this table again, on any machine.
+pub fn TagTable.save(self) -> List<u8> { @to_snapshot().encode() }
+
+// Makes the table that was saved as these bytes. It answers every later call as the original would,
+// refusals included.
+pub fn TagTable.load(bytes: [u8]) -> TagTable fails LoadError {
+  TagTable.from_snapshot(Snapshot.decode(bytes)) else fail :damaged
+}
+
+fn TagTable.to_snapshot(self) -> Snapshot {
+  masks = List.filled_by(@buckets.count() + 1, at => @mask_at(at))
+  Snapshot { slots: @slots, seed: @seed, entries: @entries(), masks }
+}
+
+fn TagTable.mask_at(self, at: Size) -> u8 {
+  require at <= @buckets.count()
+
+  var mask: u8 = 0
+  for slot in 0..max_slots { mask |= u8(@entry_at(at, slot) is not none) << slot }
+  mask
+}
+
+// Returns none if no table has this snapshot.
+fn TagTable.from_snapshot(saved: Snapshot) -> TagTable? {
+  var tags = TagTable.with_slots(saved.slots, saved.seed)
+  for at, mask in saved.masks {
+    if mask >> max_slots != 0 { return none }
+    for slot in 0..max_slots {
+      if (mask >> slot) & 1 == 0 { continue }
+      entry = try saved.entries.get(tags.size)
+      if not tags.put_at(at, slot, entry) { return none }
+    }
+  }
+
+  if tags.size == saved.entries.size { tags } else { none }
+}
+
+// Adds a tag in just this slot. Returns false if it's already present, or can't be stored there.
+fn TagTable.put_at(edit self, at: Size, slot: Size, entry: Entry) -> Bool {
+  require at <= @buckets.count(), slot < max_slots
+
+  if @get(entry.tag) is not none { return false }
+  is_put = if at < @buckets.count() {
+    @buckets.put_at(at, slot, entry)
+  } else {
+    @stash.push_at(slot, entry)
+  }
+
+  if is_put { @size += 1 }
+  is_put
+}
 
 // The entries in the order of their slots.
 fn TagTable.entries(self) -> List<Entry> {

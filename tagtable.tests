@@ -1,4 +1,5 @@
 import ./compact { min_slots, tag_between }
+import ./snapshot { reseal }
 
 // Every entry in the table's memory, found without hashing.
 fn TagTable.stored(self) -> List<Entry> {
@@ -6,6 +7,12 @@ fn TagTable.stored(self) -> List<Entry> {
   for at in 0..=@buckets.count() {
     for slot in 0..max_slots {
       if @entry_at(at, slot) is some(entry) { entries.push(entry) }
+    }
+  }
+
+  if @buckets is :wide(small) {
+    for padding in small.list[@buckets.count()..] {
+      for slot in 0..padding.size { entries.push(padding.entry(slot)) }
     }
   }
 
@@ -378,4 +385,77 @@ test "a start list is taken as its rows would be, one by one" (
 
     expect TagTable.from_start_list(rows[..at + 1], capacity, seed) == tags
   }
+}
+
+// Both its buckets and its stash are full.
+fn full_table() -> TagTable { TagTable.from_start_list(numbered_rows(15), 0) }
+
+test "a table with no room left loads, and then changes apart from the original" {
+  original = full_table()
+  bytes = original.save()
+  expect original.stash_size() == 5 and bytes.size <= 297
+
+  var loaded = TagTable.load(bytes)
+  expect loaded.list() == numbered_rows(15) and loaded.slot_count() == 10 and loaded.save() == bytes
+  expect loaded.insert(16, 116) fails Full { tag: 16 }
+  expect loaded.remove(3) == 103
+  loaded.insert(16, 116)
+  expect loaded.insert(17, 117) fails Full { tag: 17 }
+  expect original.get(3) == 103 and original.get(16) is none
+}
+
+test "an empty table keeps its slots and its seed" {
+  var original = TagTable(50_000, seed: 7)
+  expect original.list().is_empty() and original.save().size <= 13_990
+
+  var loaded = TagTable.load(original.save())
+  expect loaded.size == 0 and loaded.slot_count() == 55_560
+  original.insert(1, 101)
+  loaded.insert(1, 101)
+  expect loaded.save() == original.save()
+}
+
+test "a save that's cut short or lengthened is refused" {
+  bytes = full_table().save()
+  for size in 0..8 { expect TagTable.load(bytes[..size]) fails :not_a_saved_table }
+  for size in 8..bytes.size { expect TagTable.load(bytes[..size]) fails :damaged }
+  expect TagTable.load(bytes + [0]) fails :damaged
+}
+
+test "a save with any one byte changed is refused" {
+  saved = full_table().save()
+  for at in 0..saved.size {
+    for flipped in 1..256 {
+      var bytes = copy saved
+      bytes[at] ^= u8(flipped)
+      match at {
+        0..=7 => expect TagTable.load(bytes) fails :not_a_saved_table
+        8..=11 =>
+          expect TagTable.load(bytes) fails :unknown_version(found) and found == bytes.le32(8)
+        else => expect TagTable.load(bytes) fails :damaged
+      }
+    }
+  }
+}
+
+test "a save that has a tag twice is damaged, wherever the two are" {
+  var bytes = full_table().save()
+  (tag, twin) = (u64(each(1..=15)), u64(each(1..=15)))
+  for at in 36..36 + 15 * 12 by 12 {
+    if bytes.load_le64(at) == tag { bytes.store_le64(at, twin) }
+  }
+
+  reseal(edit bytes)
+  if tag == twin {
+    expect TagTable.load(bytes) succeeds
+  } else {
+    expect TagTable.load(bytes) fails :damaged
+  }
+}
+
+test "a few bytes that claim a huge table are damaged" {
+  var bytes = full_table().save()
+  bytes.store_le64(12, each(u64.max_value(), u64.max_value() - 5, 10 << 52, 10 << 36))
+  reseal(edit bytes)
+  expect TagTable.load(bytes) fails :damaged
 }
