@@ -1,3 +1,4 @@
+import codec
 import ./compact { min_slots, tag_between }
 import ./snapshot { reseal }
 
@@ -458,4 +459,54 @@ test "a few bytes that claim a huge table are damaged" {
   bytes.store_le64(12, each(u64.max_value(), u64.max_value() - 5, 10 << 52, 10 << 36))
   reseal(edit bytes)
   expect TagTable.load(bytes) fails :damaged
+}
+
+fn bytes_of(lines: [Str]) -> List<u8> {
+  codec.from_hex(lines.join("")) else panic("a sample is hex")
+}
+
+// Version 1 wrote this sample and the next. If either stops loading, so do the saves that people
+// have, so don't write them again.
+test "a small table that version 1 saved still loads" {
+  sample = bytes_of([
+    "5441475441424c45010000001e00000000000000eb070000000000001f00000000000000",
+    "19000000000000007d00000009000000000000006d0000000c0000000000000070000000",
+    "1200000000000000760000000500000000000000690000000e0000000000000072000000",
+    "110000000000000075000000150000000000000079000000040000000000000068000000",
+    "06000000000000006a0000000d0000000000000071000000140000000000000078000000",
+    "17000000000000007b0000000300000000000000670000000b000000000000006f000000",
+    "13000000000000007700000018000000000000007c0000001a000000000000007e000000",
+    "1e000000000000008200000007000000000000006b0000000f0000000000000073000000",
+    "16000000000000007a0000001c000000000000008000000008000000000000006c000000",
+    "0a000000000000006e0000001000000000000000740000001b000000000000007f000000",
+    "1d00000000000000810000001f0000000000000083000000200000000000000084000000",
+    "2100000000000000850000000f0f1f1f1f1f07a696761d",
+  ])
+
+  loaded = TagTable.load(sample)
+  expect loaded.list() == numbered_rows(33)[2..] and loaded.slot_count() == 30
+
+  // The calls that made it give the same bytes on every machine.
+  var again = TagTable.from_start_list(numbered_rows(33), 27, seed: 2027)
+  expect again.remove(1) == 101 and again.remove(2) == 102
+  expect again.save() == sample and loaded.save() == sample
+}
+
+test "a large table that version 1 saved still loads" {
+  start = bytes_of([
+    "5441475441424c450100000008000c0000000000eb070000000000000700000000000000",
+    "04000000000000006800000003000000000000006700000006000000000000006a000000",
+    "050000000000000069000000020000000000000066000000010000000000000065000000",
+    "07000000000000006b000000",
+  ])
+
+  // Tags 2, 4 and 6 are in their second homes, and tag 7 is in the stash.
+  var masks = List.filled(131_075, u8(0))
+  for slot, at in [81_120, 78_468, 60_060, 1200, 77_765, 71_960] { masks[at] = u8(1) << slot }
+  masks[131_074] = 1
+  sample = start + masks + bytes_of(["dafad6f4"])
+
+  loaded = TagTable.load(sample)
+  expect loaded.slot_count() == 786_440 and loaded.save() == sample
+  expect_same(loaded, Map.of_pairs(pairs_of(numbered_rows(7))))
 }
