@@ -320,6 +320,11 @@ test "it behaves like a Map" (capacity: SmallCapacity, seed: u64, steps: List<St
     }
 
     expect_same(tags, model)
+
+    // A small table has no marks or stale bytes, so it loads as the very same value.
+    bytes = tags.save()
+    expect TagTable.load(bytes) == tags
+    expect bytes.size <= 13 * tags.size + tags.slot_count() / 4 + 100
   }
 
   every_tag = List.filled_by(80, tag => u64(tag))
@@ -459,6 +464,67 @@ test "a few bytes that claim a huge table are damaged" {
   bytes.store_le64(12, each(u64.max_value(), u64.max_value() - 5, 10 << 52, 10 << 36))
   reseal(edit bytes)
   expect TagTable.load(bytes) fails :damaged
+}
+
+// A table that loads has nothing but what the bytes say, finds all of that, and can be emptied.
+fn expect_refused_or_sound(bytes: [u8]) {
+  var tags = TagTable.load(bytes) catch :damaged { return }
+  var model = Map.of_pairs(pairs_of(tags.stored()))
+  expect tags.save() == bytes
+  expect_same(tags, model)
+  for tag in model.keys() {
+    remove_from_both(edit tags, edit model, tag)
+    expect tags.get(tag) is none
+  }
+}
+
+test "a save with a bit changed and its checksum put right is refused, or gives a sound table" {
+  saved = TagTable.from_start_list(numbered_rows(each(0, 9, 23)), 18).save()
+  for at in 12..saved.size - 4 {
+    for bit in 0..8 {
+      var bytes = copy saved
+      bytes[at] ^= u8(1) << bit
+      reseal(edit bytes)
+      expect_refused_or_sound(bytes)
+    }
+  }
+}
+
+test "a save with a used slot moved anywhere else is refused, or gives a sound table" {
+  saved = TagTable.from_start_list(numbered_rows(each(1, 9, 23)), 18).to_snapshot()
+  for one in 0..8 * saved.masks.size {
+    for other in 0..one {
+      var edited = copy saved
+      for bit in [one, other] { edited.masks[bit / 8] ^= u8(1) << (bit % 8) }
+      expect_refused_or_sound(edited.encode())
+    }
+  }
+}
+
+test "a large table's save is damaged if a tag is there twice, or outside its homes" {
+  empty = TagTable(large_capacity)
+  :compact(large) = empty.buckets else panic("the table is large")
+  home = large.first_home(1)
+  (first, second, stash) = (home.bucket, large.opposite(home).bucket, large.list.size)
+  cases: List<List<(Int, u8)>> = [
+    [(first, 0b11)],
+    [(first, 1), (second, 1)],
+    [(second, 1), (stash, 1)],
+    [(first + 1, 1)],
+    [(first, 1 << 6)],
+    [(stash, 0b10)],
+  ]
+
+  blank = empty.to_snapshot()
+  for masks in cases {
+    var edited = copy blank
+    for (at, mask) in masks {
+      edited.masks[at] = mask
+      edited.entries.grow_by(mask.count_ones(), Entry { tag: 1, runner: 101 })
+    }
+
+    expect TagTable.load(edited.encode()) fails :damaged
+  }
 }
 
 fn bytes_of(lines: [Str]) -> List<u8> {
