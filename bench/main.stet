@@ -1,7 +1,7 @@
 // Times the table at full size, and checks its answers. It panics if one is wrong.
 
 import random
-import tagtable { Runner, Tag, TagTable }
+import tagtable { Row, Runner, Tag, TagTable }
 import ../demo/race
 
 const field_size = 50_000
@@ -117,7 +117,29 @@ fn time_large_table() {
   }
 }
 
+fn time_carrying() {
+  Console.print("From a start list of {large_size.with_commas()} rows to a loaded table")
+  rows = List.filled_by(large_size, serial => Row { tag: tag_of(serial), runner: u32(serial) })
+  var start = Clock.monotonic()
+  tags = TagTable.from_start_list(rows, large_size)
+  report("from_start_list", large_size, start)
+
+  start = Clock.monotonic()
+  bytes = tags.save()
+  report("save", large_size, start)
+
+  start = Clock.monotonic()
+  loaded = TagTable.load(bytes)
+  report("load", large_size, start)
+
+  start = Clock.monotonic()
+  listed = loaded.list()
+  report("list", large_size, start)
+  check(listed == rows.sorted_by(row => row.tag), "the listing")
+}
+
 fn main() {
   time_marathon()
   time_large_table()
+  time_carrying()
 }

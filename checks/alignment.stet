@@ -19,6 +19,8 @@ fn main() {
     made = TagTable(capacity)
     tables.push(copy made)
     tables.push(made.rebuilt(capacity, seed: 1))
+    tables.push(TagTable.load(made.save()))
+    tables.push(TagTable.from_start_list([], capacity))
     tables.push(made)
   }
 

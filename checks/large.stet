@@ -64,6 +64,15 @@ fn check_lookups(tags: TagTable, model: Map<Tag, Runner>, asked: [Tag], edit rng
   }
 }
 
+fn reloaded(tags: TagTable) -> TagTable {
+  bytes = tags.save()
+  check(bytes.size <= 13 * tags.size + tags.slot_count() / 4 + 100, "a save's size")
+  loaded = TagTable.load(bytes)
+  check(loaded.size == tags.size and loaded.slot_count() == tags.slot_count(), "a loaded size")
+  check(loaded.save() == bytes, "a loaded table's save")
+  loaded
+}
+
 // Insertions outnumber removals, so the table fills until it refuses, and then stays that full.
 fn compare_with_map(capacity: Size, edit rng: random.Rng) {
   pool = List.filled_by(capacity * 3 / 2, at => if at % 2 == 0 { u64(at / 2) } else { rng.next() })
@@ -88,7 +97,42 @@ fn compare_with_map(capacity: Size, edit rng: random.Rng) {
     check_lookups(tags, model, pool, edit rng)
   }
 
+  check_lookups(reloaded(tags), model, pool, edit rng)
+  listed = tags.list().map(row => (row.tag, row.runner))
+  check(listed == model.map((tag, runner) => (tag, runner)).sorted(), "a listing")
   check_lookups(tags.rebuilt(tags.size, rng.next()), model, pool, edit rng)
+}
+
+fn takes(edit tags: TagTable, serial: Int) -> Bool {
+  tags.insert(u64(serial), u32(serial)) catch _ { return false }
+  true
+}
+
+// Which tags a crowded table refuses depends on the very slots that its entries are in.
+fn keep_in_step(capacity: Size) {
+  var original = TagTable(capacity), tried = 0
+  while tried - original.size < 100 {
+    tried += 1
+    _ = takes(edit original, tried)
+  }
+
+  var loaded = reloaded(original)
+  for serial in 1..=1000 {
+    check(loaded.remove(u64(serial)) == original.remove(u64(serial)), "a late removal")
+  }
+
+  // This one is saved with gaps in its buckets, and marks that no tag needs any more.
+  var restarted = reloaded(original), refusals = 0
+  for serial in 10_000_001..=10_002_000 {
+    is_taken = takes(edit original, serial)
+    check(takes(edit loaded, serial) == is_taken, "a late insertion")
+    check(takes(edit restarted, serial) == is_taken, "a late insertion after a restart")
+    refusals += Int(not is_taken)
+  }
+
+  check(refusals > 0, "no late insertion was refused")
+  check(loaded.list() == original.list(), "the last listing")
+  check(loaded.save() == original.save() and restarted.save() == original.save(), "the last save")
 }
 
 fn main() {
@@ -102,5 +146,6 @@ fn main() {
   fill_with_repeats(50_000, rounds: 1, edit rng)
   for capacity in [50_000, compact_capacity - 1, compact_capacity, 1_000_003] {
     compare_with_map(capacity, edit rng)
+    keep_in_step(capacity)
   }
 }

@@ -6,7 +6,7 @@ import tagtable { Runner, Tag, TagTable }
 
 const pack_size = 16
 
-type Origin = new | copied | rebuilt
+type Origin = new | copied | rebuilt | loaded | from_start_list
 
 // The tenth field of this file counts the times that the system has had to supply a page.
 fn page_faults() -> Int {
@@ -43,6 +43,8 @@ fn main() -> u8 {
           :new => TagTable(capacity)
           :copied => copy tables[original]
           :rebuilt => tables[original].rebuilt(capacity, seed: 1)
+          :loaded => TagTable.load(tables[original].save())
+          :from_start_list => TagTable.from_start_list([], capacity)
         })
 
         faults.push(faults_in_calls(edit tables[tables.size - 1]))

@@ -1,6 +1,7 @@
 #!/bin/sh
 # Runs the demo and the benchmark as optimized programs. The benchmark checks the answers to over a
-# hundred million lookups and fills a table with four million tags, which should take seconds.
+# hundred million lookups and fills, saves, loads and lists a table with four million tags, which
+# should take seconds.
 set -e
 
 stet build demo/main.stet -o tmp/demo

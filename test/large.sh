@@ -1,5 +1,6 @@
 #!/bin/sh
-# Fills tables of each kind with many patterns of tags, and compares large ones with a Map.
+# Fills tables of each kind with many patterns of tags, compares large ones with a Map, and keeps
+# loaded ones in step with their originals.
 set -e
 
 stet build checks/large.stet -o tmp/large
