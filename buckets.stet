@@ -4,6 +4,8 @@ import ./bucket { Entry, Outcome }
 import ./chain { max_slots }
 import ./compact { CompactBuckets }
 import ./compact_bucket { used_slots_add_up }
+import ./placement { Placement }
+import ./scrambler { Scrambler }
 import ./wide { WideBuckets }
 
 pub type Buckets = wide(WideBuckets) | compact(CompactBuckets)
@@ -13,6 +15,7 @@ pub fn Buckets.new(slots: Size, seed: u64) -> Buckets {
   claim result.is_valid() and result.entry_count() == 0
   claim every tag: u64 { result.runner_of(tag) is none }
   claim if slots % 10 == 0 { slots <= result.usable_slots() <= slots + 10 }
+  claim result.shape() == shape_for(slots, seed) and result.count() == count_for(slots)
 
   if slots < compact.min_slots {
     :wide(WideBuckets(slots, seed))
@@ -44,7 +47,7 @@ pub inline fn Buckets.get_pack(self, tags: [u64], edit runners: [u32?]) {
 }
 
 pub inline fn Buckets.put(edit self, entry: Entry) -> Outcome {
-  claim @usable_slots() == (old self).usable_slots()
+  claim @usable_slots() == (old self).usable_slots() and @shape() == (old self).shape()
 
   match edit self {
     :wide(buckets) => buckets.put(entry)
@@ -120,6 +123,28 @@ pub spec fn Buckets.usable_slots(self) -> Int {
   }
 }
 
+// All that decides where a tag's homes are. It never changes.
+pub spec type Shape = wide(Placement) | compact(Scrambler, Int)
+
+pub spec fn Buckets.shape(self) -> Shape {
+  match self {
+    :wide(buckets) => :wide(buckets.placement)
+    :compact(buckets) => :compact(buckets.scrambler, buckets.list.size)
+  }
+}
+
+pub spec fn shape_for(slots: Size, seed: u64) -> Shape {
+  opaque
+
+  require slots > 0
+
+  if slots < compact.min_slots {
+    :wide(Placement(count_for(slots) / 2, seed))
+  } else {
+    :compact(Scrambler(seed), count_for(slots))
+  }
+}
+
 pub spec fn Buckets.is_valid(self) -> Bool {
   match self {
     :wide(buckets) => buckets.is_valid()
@@ -153,8 +178,21 @@ pub proof fn known_tag_is_stored(either: Buckets, tag: u64) {
 }
 
 pub proof fn counts_carry_over(either: Buckets, at: Size) {
-  require at <= either.count()
+  require either.is_valid(), at <= either.count()
   claim either.entries_before(at, max_slots) == either.entries_before(at + 1, 0)
+  claim if at == either.count() {
+    every slot in 0..=max_slots { either.entries_before(at, slot) == either.entry_count() }
+  }
+
+  if either is :wide(buckets) and at == either.count() {
+    prove every slot in 0..=max_slots {
+      buckets.entries_before(at, slot) == buckets.entry_count()
+    } by {
+      wide.padding_is_empty(buckets, at, slot)
+    }
+
+    wide.padding_is_empty(buckets, at + 1, 0)
+  }
 
   if either is :compact(buckets) and at < buckets.list.size {
     used_slots_add_up(buckets.list[at], 0)

@@ -240,7 +240,14 @@ fn CompactBuckets.put_anywhere(edit self, first: Home, runner: u32) -> Outcome {
 }
 
 pub fn CompactBuckets.put_at(edit self, at: Size, slot: Size, entry: Entry) -> Bool {
+  spec was = old self
+  spec is_new = was.is_valid() and was.runner_of(entry.tag) is none
+
   require at < @list.size, slot < slot_count
+  claim never panics
+  claim @has_homes_of(was) and @entry_count() == was.entry_count() + Int(result)
+  claim if not result { identical(self, was) }
+  claim if result and is_new { @is_valid() and @is_update_of(was, entry.tag, entry.runner) }
 
   first = @first_home(entry.tag)
   home = if at == first.bucket { first } else { @opposite(first) }
@@ -248,6 +255,11 @@ pub fn CompactBuckets.put_at(edit self, at: Size, slot: Size, entry: Entry) -> B
 
   if home.key.is_away() { @list[first.bucket].mark(first.key) }
   @list[at].fill(slot, home.key, entry.runner)
+  proof if is_new {
+    tag_is_in_one_home(was, entry.tag)
+    tag_is_updated(was, self, entry.tag, home, entry.runner)
+  }
+
   true
 }
 

@@ -151,8 +151,20 @@ pub inline fn CompactBucket.push(edit self, key: Key, runner: u32) {
 
 // Like `push`, but for any unused slot, and not just the first.
 pub fn CompactBucket.fill(edit self, slot: Slot, key: Key, runner: u32) {
+  spec was = old self
+
+  proved require not @is_used(slot)
+  claim @size() == was.size() + 1 and @keeps_marks_of(was)
+  claim @differs_only_at(was, slot) and @has_at(slot, key) and @runner(slot) == runner
+  claim if was.has_no_repeats() and was.lacks(key) {
+    @has_no_repeats() and every other: Key {
+      @runner_of(other) == if other == key { some(runner) } else { was.runner_of(other) }
+    }
+  }
+
   @set(slot, key, runner)
   @set_flags(@flags() | (u32(1) << slot))
+  proof slot_is_changed(was, self, slot)
 }
 
 pub inline fn CompactBucket.remove(edit self, slot: Slot) -> u32 {

@@ -29,7 +29,7 @@ const sure_to_fit = 15
 pub type TagTable {
   buckets: Buckets,
   stash: Bucket,
-  slots: Int,
+  slots: Size,
   seed: u64,
   pub readonly size: Size,
 }
@@ -39,6 +39,10 @@ pub type TagTable {
 
   // The slots that it counts are really there.
   claim @slots <= @buckets.usable_slots() <= @slots + 10
+
+  // Those and the seed are enough to make the same buckets again.
+  claim @slots >= 10 and @slots % 10 == 0 and @buckets.shape() == buckets.shape_for(@slots, @seed)
+  claim @buckets.count() == buckets.count_for(@slots)
 
 // There was no room for a new tag.
 pub data Full { tag: Tag }
@@ -225,6 +229,9 @@ pub fn TagTable.save(self) -> List<u8> { @to_snapshot().encode() }
 // Makes the table that was saved as these bytes. It answers every later call as the original would,
 // refusals included.
 pub fn TagTable.load(bytes: [u8]) -> TagTable fails LoadError {
+  claim never panics
+  claim terminates
+
   TagTable.from_snapshot(Snapshot.decode(bytes)) else fail :damaged
 }
 
@@ -293,6 +300,7 @@ inline fn TagTable.entry_at(self, at: Size, slot: Size) -> Entry? {
   }
 
   if at < @buckets.count() { return @buckets.entry_at(at, slot) }
+  proof buckets.counts_carry_over(@buckets, at)
   if slot < @stash.size { @stash.entry(slot) } else { none }
 }
 
@@ -307,6 +315,7 @@ fn add_to_stash(edit stash: Bucket, edit buckets: Buckets, entry: Entry) -> Bool
   claim never panics
   claim buckets.is_valid() and is_stash_for(stash, buckets)
   claim buckets.usable_slots() == (old buckets).usable_slots()
+  claim buckets.shape() == (old buckets).shape()
   claim buckets.entry_count() + stash.size
     == (old buckets).entry_count() + old stash.size + Int(result)
   claim if result {

@@ -154,6 +154,14 @@ pub fn WideBuckets.put(edit self, entry: Entry) -> Outcome {
 }
 
 pub fn WideBuckets.put_at(edit self, at: Size, slot: Size, entry: Entry) -> Bool {
+  spec was = old self
+  spec is_new = was.is_valid() and was.runner_of(entry.tag) is none
+
+  claim never panics
+  claim @entry_count() == was.entry_count() + Int(result)
+  claim if not result { identical(self, was) }
+  claim if result and is_new { @is_valid() and @is_update_of(was, entry.tag, entry.runner) }
+
   (first, second) = @placement.homes(entry.tag)
   (at == first or at == second) and @list[at].push_at(slot, entry)
 }

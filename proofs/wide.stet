@@ -59,3 +59,15 @@ pub proof fn known_tag_is_stored(buckets: WideBuckets, tag: u64) {
     and slot < slot_count
     and buckets.entry_at(at, slot)?.tag == tag
 }
+
+// The buckets that pad the list are no tag's home.
+pub proof fn padding_is_empty(buckets: WideBuckets, at: Size, slot: Size) {
+  require buckets.is_valid(), at >= buckets.placement.bucket_count()
+  claim buckets.entries_before(at, slot) == buckets.entry_count()
+
+  prove every later in at..buckets.list.size { buckets.list[later].size == 0 } by {
+    prove buckets.list[later].lacks(buckets.list[later].tags[0])
+  }
+
+  if at < buckets.list.size { prove buckets.list[at..].sum(one => Int(one.size)) == 0 }
+}
