@@ -86,9 +86,23 @@ fn TagTable.with_slots(slots: Size, seed: u64) -> TagTable {
 pub fn TagTable.from_start_list(rows: [Row], capacity: Size, seed: u64 = 0) -> TagTable
     fails Conflict | Full {
   require capacity <= max_capacity
+  claim never panics
+  claim terminates
+  claim if succeeds {
+    result.holds_just(rows) and 10 * capacity <= 9 * result.slot_count()
+  }
+
+  claim if fails Conflict(conflict) { conflict.is_first_in(rows) }
+  claim if fails Full(full) {
+    any at in sure_to_fit..rows.size {
+      is_first_row_of(rows, full.tag, at) and rows_agree(rows[..at])
+    }
+  }
 
   var tags = TagTable(capacity, seed)
   for at, row in rows {
+    invariant tags.holds_just(rows[..at]) and tags.size <= at and 10 * capacity <= 9 * tags.slots
+
     if tags.get(row.tag) is some(runner) and runner != row.runner {
       first_row = rows.find_where(other => other.tag == row.tag) else panic("this row has the tag")
       fail Conflict { tag: row.tag, first_row, row: at }
@@ -221,7 +235,14 @@ pub fn TagTable.rebuilt(self, capacity: Size, seed: u64) -> TagTable fails Full 
 }
 
 // Lists every tag that's present, with its runner, in ascending order of tag.
-pub fn TagTable.list(self) -> List<Row> { @entries().sorted_by(row => row.tag) }
+pub fn TagTable.list(self) -> List<Row> {
+  claim never panics
+  claim terminates
+  claim @holds_just(result) and result.size == @size
+  claim every at in 1..result.size { result[at - 1].tag < result[at].tag }
+
+  @entries().sorted_by(row => row.tag)
+}
 
 // Returns the bytes from which `load` makes this table again, on any machine.
 pub fn TagTable.save(self) -> List<u8> { @to_snapshot().encode() }
@@ -280,14 +301,24 @@ fn TagTable.put_at(edit self, at: Size, slot: Size, entry: Entry) -> Bool {
 
 // The entries in the order of their slots.
 fn TagTable.entries(self) -> List<Entry> {
+  claim @has_in_order(result)
+
   var entries = List<Entry>()
   entries.reserve(@size)
   for at in 0..@buckets.count() + 1 {
+    invariant @is_listed_up_to(entries, at, 0)
+
     for slot in 0..max_slots {
+      invariant @is_listed_up_to(entries, at, slot)
+
+      prove every tag: Tag { @is_stored_if_known(tag) } by { known_tag_is_stored(self, tag) }
       if @entry_at(at, slot) is some(entry) { entries.push(entry) }
     }
+
+    proof buckets.counts_carry_over(@buckets, at)
   }
 
+  prove every tag: Tag { @is_stored_if_known(tag) } by { known_tag_is_stored(self, tag) }
   entries
 }
 
@@ -354,6 +385,31 @@ fn add_to_stash(edit stash: Bucket, edit buckets: Buckets, entry: Entry) -> Bool
 // A plain search of the stash and the tag's two buckets, slot by slot.
 spec fn runner_in(stash: Bucket, buckets: Buckets, tag: Tag) -> Runner? {
   stash.runner_of(tag) else buckets.runner_of(tag)
+}
+
+// Each row's tag gives that row's runner, and no other tag gives any.
+spec fn TagTable.holds_just(self, rows: [Row]) -> Bool {
+  (every row in rows { runner_in(@stash, @buckets, row.tag) == row.runner }) and every tag: Tag {
+    runner_in(@stash, @buckets, tag) is none or any row in rows { row.tag == tag }
+  }
+}
+
+spec fn rows_agree(rows: [Row]) -> Bool {
+  every one in rows {
+    every other in rows { one.tag != other.tag or one.runner == other.runner }
+  }
+}
+
+spec fn is_first_row_of(rows: [Row], tag: Tag, at: Int) -> Bool {
+  0 <= at < rows.size and rows[at].tag == tag and every earlier in rows[..at] { earlier.tag != tag }
+}
+
+spec fn Conflict.is_first_in(self, rows: [Row]) -> Bool {
+  @first_row < @row < rows.size
+    and is_first_row_of(rows, @tag, @first_row)
+    and rows[@row].tag == @tag
+    and rows[@row].runner != rows[@first_row].runner
+    and rows_agree(rows[..@row])
 }
 
 // A tag that's in the stash is there just once, and isn't in the buckets.

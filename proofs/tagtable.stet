@@ -45,3 +45,32 @@ spec fn TagTable.is_copy_up_to(self, original: TagTable, at: Size, slot: Size) -
       == if is_copied { runner_in(original.stash, original.buckets, tag) } else { none }
   }
 }
+
+// How many entries are stored before this tag's.
+spec fn TagTable.rank_of(self, tag: Tag) -> Int? {
+  (at, slot) = try @place_of(tag)
+  @entries_before(at, slot)
+}
+
+// These are just the table's entries, in the order of their slots.
+spec fn TagTable.has_in_order(self, entries: [Entry]) -> Bool {
+  entries.size == @size and @ranks_all(entries) and every tag: Tag {
+    runner_in(@stash, @buckets, tag) is none or any entry in entries { entry.tag == tag }
+  }
+}
+
+// The same, for the entries before this slot.
+spec fn TagTable.is_listed_up_to(self, entries: [Entry], at: Size, slot: Size) -> Bool {
+  entries.size == @entries_before(at, slot) and @ranks_all(entries) and every tag: Tag {
+    is_passed = @place_of(tag) is some(place) and place < (at, slot)
+    if is_passed and runner_in(@stash, @buckets, tag) is not none {
+      any entry in entries { entry.tag == tag }
+    }
+  }
+}
+
+spec fn TagTable.ranks_all(self, entries: [Entry]) -> Bool {
+  every rank, entry in entries {
+    @rank_of(entry.tag) == rank and runner_in(@stash, @buckets, entry.tag) == entry.runner
+  }
+}
