@@ -1,7 +1,7 @@
 // A table's buckets are of one of two kinds, which its size decides.
 
 import ./bucket { Entry, Outcome }
-import ./chain { max_slots }
+import ./chain { Place, max_slots }
 import ./compact { CompactBuckets }
 import ./compact_bucket { used_slots_add_up }
 import ./placement { Placement }
@@ -159,6 +159,24 @@ pub spec fn Buckets.runner_of(self, tag: u64) -> u32? {
   }
 }
 
+pub spec fn Buckets.stored_at(self, place: Place) -> Entry? {
+  claim if place.bucket < @count() and place.slot < max_slots {
+    result == @entry_at(place.bucket, place.slot)
+  }
+
+  match self {
+    :wide(buckets) => buckets.stored_at(place)
+    :compact(buckets) => buckets.stored_at(place)
+  }
+}
+
+pub spec fn Buckets.can_put_at(self, at: Size, slot: Size, tag: u64) -> Bool {
+  match self {
+    :wide(buckets) => buckets.can_put_at(at, slot, tag)
+    :compact(buckets) => buckets.can_put_at(at, slot, tag)
+  }
+}
+
 pub spec fn Buckets.has_full_homes(self, tag: u64) -> Bool {
   match self {
     :wide(buckets) => buckets.has_full_homes(tag)
@@ -196,5 +214,20 @@ pub proof fn counts_carry_over(either: Buckets, at: Size) {
 
   if either is :compact(buckets) and at < buckets.list.size {
     used_slots_add_up(buckets.list[at], 0)
+  }
+}
+
+pub proof fn entry_fits_again(original: Buckets, fresh: Buckets, place: Place, entry: Entry) {
+  require original.is_valid(), fresh.shape() == original.shape()
+  require original.stored_at(place) == entry, fresh.stored_at(place) is none
+  require if place.slot > 0 {
+    previous = Place { ..place, slot: place.slot - 1 }
+    fresh.stored_at(previous) == original.stored_at(previous)
+  }
+
+  claim fresh.can_put_at(place.bucket, place.slot, entry.tag)
+
+  if original is :compact(one) and fresh is :compact(other) {
+    compact.entry_fits_again(one, other, place, entry)
   }
 }

@@ -246,8 +246,15 @@ pub fn CompactBuckets.put_at(edit self, at: Size, slot: Size, entry: Entry) -> B
   require at < @list.size, slot < slot_count
   claim never panics
   claim @has_homes_of(was) and @entry_count() == was.entry_count() + Int(result)
+  claim result == was.can_put_at(at, slot, entry.tag)
   claim if not result { identical(self, was) }
   claim if result and is_new { @is_valid() and @is_update_of(was, entry.tag, entry.runner) }
+  claim if result {
+    every place: Place {
+      @stored_at(place)
+        == if place == Place { bucket: at, slot } { some(entry) } else { was.stored_at(place) }
+    }
+  }
 
   first = @first_home(entry.tag)
   home = if at == first.bucket { first } else { @opposite(first) }
@@ -260,6 +267,7 @@ pub fn CompactBuckets.put_at(edit self, at: Size, slot: Size, entry: Entry) -> B
     tag_is_updated(was, self, entry.tag, home, entry.runner)
   }
 
+  proof slot_is_filled(was, self, Place { bucket: at, slot }, entry)
   true
 }
 
@@ -461,6 +469,23 @@ spec fn CompactBuckets.runner_at(self, home: Home) -> u32? {
 
 spec fn CompactBuckets.has_mark(self, first: Home) -> Bool {
   first.bucket < @list.size and @list[first.bucket].has_mark(first.key)
+}
+
+pub spec fn CompactBuckets.stored_at(self, place: Place) -> Entry? {
+  opaque
+
+  if place.bucket < @list.size and place.slot < slot_count {
+    @entry_at(place.bucket, place.slot)
+  } else {
+    none
+  }
+}
+
+pub spec fn CompactBuckets.can_put_at(self, at: Size, slot: Size, tag: u64) -> Bool {
+  first = @first_home(tag)
+  (at == first.bucket or at == @opposite(first).bucket)
+    and slot < slot_count
+    and not @list[at].is_used(slot)
 }
 
 pub spec fn CompactBuckets.has_full_homes(self, tag: u64) -> Bool {

@@ -271,6 +271,12 @@ spec fn CompactBucket.is_same_at(self, was: CompactBucket, slot: Slot) -> Bool {
   @key(slot) == was.key(slot) and @runner(slot) == was.runner(slot)
 }
 
+pub spec fn CompactBucket.has_slots_of(self, was: CompactBucket) -> Bool {
+  every slot in 0..slot_count {
+    @is_used(slot) == was.is_used(slot) and @is_same_at(was, slot)
+  }
+}
+
 pub spec fn CompactBucket.differs_only_at(self, was: CompactBucket, changed: Slot) -> Bool {
   every slot in 0..slot_count {
     slot == changed or (@is_used(slot) == was.is_used(slot) and @is_same_at(was, slot))

@@ -5,11 +5,11 @@
 
 pub module
 
-part proofs/tagtable
+part proofs/tagtable, proofs/loading
 
 import ./bucket { Bucket, Entry }
 import ./buckets { Buckets }
-import ./chain { max_slots }
+import ./chain { Place, max_slots }
 import ./compact_bucket { CompactBucket }
 import ./snapshot { Snapshot }
 
@@ -77,6 +77,7 @@ pub fn TagTable.new(capacity: Size, seed: u64 = 0) -> TagTable {
 
 fn TagTable.with_slots(slots: Size, seed: u64) -> TagTable {
   require slots >= 10, slots % 10 == 0
+  claim result.is_blank()
 
   TagTable { buckets: Buckets(slots, seed), stash: Bucket.new(), slots, seed, size: 0 }
 }
@@ -245,24 +246,33 @@ pub fn TagTable.list(self) -> List<Row> {
 }
 
 // Returns the bytes from which `load` makes this table again, on any machine.
-pub fn TagTable.save(self) -> List<u8> { @to_snapshot().encode() }
+pub fn TagTable.save(self) -> List<u8> {
+  claim never panics
+  claim terminates
+
+  @to_snapshot().encode()
+}
 
 // Makes the table that was saved as these bytes. It answers every later call as the original would,
 // refusals included.
 pub fn TagTable.load(bytes: [u8]) -> TagTable fails LoadError {
   claim never panics
   claim terminates
+  claim if fails problem { problem == snapshot.first_problem(bytes) }
 
   TagTable.from_snapshot(Snapshot.decode(bytes)) else fail :damaged
 }
 
 fn TagTable.to_snapshot(self) -> Snapshot {
+  claim @has_snapshot(result)
+
   masks = List.filled_by(@buckets.count() + 1, at => @mask_at(at))
   Snapshot { slots: @slots, seed: @seed, entries: @entries(), masks }
 }
 
 fn TagTable.mask_at(self, at: Size) -> u8 {
   require at <= @buckets.count()
+  claim @has_mask(at, result)
 
   var mask: u8 = 0
   for slot in 0..max_slots { mask |= u8(@entry_at(at, slot) is not none) << slot }
@@ -271,14 +281,48 @@ fn TagTable.mask_at(self, at: Size) -> u8 {
 
 // Returns none if no table has this snapshot.
 fn TagTable.from_snapshot(saved: Snapshot) -> TagTable? {
+  claim every original: TagTable {
+    if original.has_snapshot(saved) { result is some(tags) and tags.is_replica_of(original) }
+  }
+
   var tags = TagTable.with_slots(saved.slots, saved.seed)
+  prove every original: TagTable { tags.is_on_course(saved, original, 0, 0) } by {
+    loading_starts(tags, saved, original)
+  }
+
   for at, mask in saved.masks {
+    invariant tags.slots == saved.slots
+    invariant every original: TagTable { tags.is_on_course(saved, original, at, 0) }
+
     if mask >> max_slots != 0 { return none }
     for slot in 0..max_slots {
-      if (mask >> slot) & 1 == 0 { continue }
-      entry = try saved.entries.get(tags.size)
-      if not tags.put_at(at, slot, entry) { return none }
+      invariant tags.slots == saved.slots
+      invariant every original: TagTable { tags.is_on_course(saved, original, at, slot) }
+
+      prove every original: TagTable { tags.is_ready_for(saved, original, at, slot) } by {
+        next_entry_fits(tags, saved, original, at, slot)
+      }
+
+      spec was = tags
+      if (mask >> slot) & 1 == 1 {
+        entry = try saved.entries.get(tags.size)
+        if not tags.put_at(at, slot, entry) { return none }
+      }
+
+      prove every original: TagTable { tags.is_on_course(saved, original, at, slot + 1) } by {
+        slot_is_loaded(was, tags, saved, original, at, slot)
+      }
     }
+
+    prove every original: TagTable { tags.is_on_course(saved, original, at + 1, 0) } by {
+      bucket_is_loaded(tags, saved, original, at)
+    }
+  }
+
+  prove every original: TagTable {
+    if original.has_snapshot(saved) { tags.is_replica_of(original) }
+  } by {
+    loading_ends(tags, saved, original)
   }
 
   if tags.size == saved.entries.size { tags } else { none }
@@ -287,6 +331,8 @@ fn TagTable.from_snapshot(saved: Snapshot) -> TagTable? {
 // Adds a tag in just this slot. Returns false if it's already present, or can't be stored there.
 fn TagTable.put_at(edit self, at: Size, slot: Size, entry: Entry) -> Bool {
   require at <= @buckets.count(), slot < max_slots
+  claim result == (old self).can_put_at(at, slot, entry.tag)
+  claim if result { @is_addition_to(old self, Place { bucket: at, slot }, entry) }
 
   if @get(entry.tag) is not none { return false }
   is_put = if at < @buckets.count() {

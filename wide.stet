@@ -159,8 +159,15 @@ pub fn WideBuckets.put_at(edit self, at: Size, slot: Size, entry: Entry) -> Bool
 
   claim never panics
   claim @entry_count() == was.entry_count() + Int(result)
+  claim result == was.can_put_at(at, slot, entry.tag)
   claim if not result { identical(self, was) }
   claim if result and is_new { @is_valid() and @is_update_of(was, entry.tag, entry.runner) }
+  claim if result {
+    every place: Place {
+      @stored_at(place)
+        == if place == Place { bucket: at, slot } { some(entry) } else { was.stored_at(place) }
+    }
+  }
 
   (first, second) = @placement.homes(entry.tag)
   (at == first or at == second) and @list[at].push_at(slot, entry)
@@ -321,6 +328,16 @@ pub spec fn WideBuckets.is_valid(self) -> Bool {
       one.lacks(tag) or (@is_home(tag, at) and @list[@placement.other_home(tag, at)].lacks(tag))
     }
   }
+}
+
+pub spec fn WideBuckets.stored_at(self, place: Place) -> Entry? {
+  opaque
+
+  if place.bucket < @list.size { @entry_at(place.bucket, place.slot) } else { none }
+}
+
+pub spec fn WideBuckets.can_put_at(self, at: Size, slot: Size, tag: u64) -> Bool {
+  @is_home(tag, at) and slot == @list[at].size and slot < slot_count
 }
 
 pub spec fn WideBuckets.has_full_homes(self, tag: u64) -> Bool {

@@ -302,3 +302,38 @@ pub proof fn known_tag_is_stored(buckets: CompactBuckets, tag: u64) {
   homes_give_back_the_tag(buckets, tag)
   unfold buckets.place_of(tag)
 }
+
+// Filling one slot leaves the others standing for the same tags.
+proof fn slot_is_filled(was: CompactBuckets, now: CompactBuckets, filled: Place, entry: Entry) {
+  require now.has_homes_of(was), filled.bucket < was.list.size, filled.slot < slot_count
+  require now.list[filled.bucket].is_used(filled.slot),
+    now.list[filled.bucket].runner(filled.slot) == entry.runner
+  require was.is_home(entry.tag, now.home_at(filled))
+  require now.list[filled.bucket].differs_only_at(was.list[filled.bucket], filled.slot)
+  require every at, one in now.list { at == filled.bucket or one.has_slots_of(was.list[at]) }
+  claim every place: Place {
+    now.stored_at(place) == if place == filled { some(entry) } else { was.stored_at(place) }
+  } by {
+    if place.bucket < was.list.size and place.slot < slot_count {
+      homes_are_a_pair(was, entry.tag, now.home_at(filled))
+      homes_stay(was, now, entry.tag, now.home_at(place))
+    }
+  }
+}
+
+// An entry can go where other buckets of the same shape have it, if that slot is unused.
+pub proof fn entry_fits_again(
+  original: CompactBuckets,
+  fresh: CompactBuckets,
+  place: Place,
+  entry: Entry,
+) {
+  require original.is_valid(), fresh.has_homes_of(original)
+  require original.stored_at(place) == entry, fresh.stored_at(place) is none
+  claim fresh.can_put_at(place.bucket, place.slot, entry.tag)
+
+  home = original.home_at(place)
+  stored_key_belongs(original, home)
+  compact_bucket.search_finds_any_slot(original.list[place.bucket], home.key)
+  homes_stay(original, fresh, entry.tag, home)
+}

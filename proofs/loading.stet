@@ -1,0 +1,213 @@
+// Why a saved table loads as it was, and a damaged one doesn't load.
+
+part of tagtable
+
+// A saved table always loads, and every tag then gives what it gave before, from the same slot.
+pub proof fn saved_table_loads(original: TagTable) {
+  claim TagTable.load(original.save()) returns loaded
+    and loaded.size == original.size
+    and loaded.slot_count() == original.slot_count()
+    and loaded.is_replica_of(original)
+    and every tag: Tag { loaded.get(tag) == original.get(tag) }
+}
+
+// A save that's cut short or lengthened is refused.
+pub proof fn resized_save_is_refused(original: TagTable, saved: [u8], bytes: [u8]) {
+  require saved == original.save(), bytes.size != saved.size
+  require saved.starts_with(bytes) or bytes.starts_with(saved)
+  claim TagTable.load(bytes) fails
+
+  if Snapshot.decode(bytes) returns other {
+    if bytes.size < saved.size {
+      snapshot.size_is_settled(other, bytes, original.to_snapshot(), saved)
+    } else {
+      snapshot.size_is_settled(original.to_snapshot(), saved, other, bytes)
+    }
+  }
+}
+
+// So is a save with any one byte changed.
+pub proof fn changed_save_is_refused(
+  original: TagTable,
+  saved: [u8],
+  bytes: [u8],
+  at: Size,
+  byte: u8,
+) {
+  require saved == original.save(), at < saved.size, byte != saved[at]
+  require bytes == saved.with_item_at(at, byte)
+  claim TagTable.load(bytes) fails
+
+  if Snapshot.decode(bytes) succeeds { snapshot.byte_is_settled(saved, bytes, at, byte) }
+}
+
+// It has the same seed, and the same entry in each slot. Only a large table's marks may differ.
+spec fn TagTable.is_replica_of(self, original: TagTable) -> Bool {
+  (@slots, @seed, @size) == (original.slots, original.seed, original.size)
+    and (every place: Place { @stored_at(place) == original.stored_at(place) })
+    and every tag: Tag {
+      runner_in(@stash, @buckets, tag) == runner_in(original.stash, original.buckets, tag)
+    }
+}
+
+spec fn TagTable.stored_at(self, place: Place) -> Entry? {
+  opaque
+
+  claim result
+    == if @has_place((place.bucket, place.slot)) {
+      @entry_at(place.bucket, place.slot)
+    } else {
+      none
+    }
+
+  if not @has_place((place.bucket, place.slot)) { return none }
+  if place.bucket < @buckets.count() { return @buckets.stored_at(place) }
+  if place.slot < @stash.size { @stash.entry(place.slot) } else { none }
+}
+
+spec fn TagTable.has_snapshot(self, saved: Snapshot) -> Bool {
+  (saved.slots, saved.seed) == (@slots, @seed)
+    and @has_in_order(saved.entries)
+    and every at, mask in saved.masks { @has_mask(at, mask) }
+}
+
+spec fn TagTable.has_mask(self, at: Size, mask: u8) -> Bool {
+  mask >> max_slots == 0 and every slot in 0..max_slots {
+    ((mask >> slot) & 1 == 1) == (@stored_at(Place { bucket: at, slot }) is not none)
+  }
+}
+
+spec fn TagTable.is_blank(self) -> Bool {
+  @size == 0
+    and (every place: Place { @stored_at(place) is none })
+    and every tag: Tag { runner_in(@stash, @buckets, tag) is none }
+}
+
+spec fn TagTable.can_put_at(self, at: Size, slot: Size, tag: Tag) -> Bool {
+  runner_in(@stash, @buckets, tag) is none
+    and if at < @buckets.count() {
+      @buckets.can_put_at(at, slot, tag)
+    } else {
+      slot == @stash.size and @stash.has_room()
+    }
+}
+
+spec fn TagTable.is_addition_to(self, was: TagTable, filled: Place, entry: Entry) -> Bool {
+  (@slots, @seed) == (was.slots, was.seed)
+    and @size == was.size + 1
+    and (every place: Place {
+      @stored_at(place) == if place == filled { some(entry) } else { was.stored_at(place) }
+    })
+    and every tag: Tag {
+      runner_in(@stash, @buckets, tag)
+        == if tag == entry.tag {
+          some(entry.runner)
+        } else {
+          runner_in(was.stash, was.buckets, tag)
+        }
+    }
+}
+
+// If the snapshot is the original's, this has the original's entries before this slot, in place.
+spec fn TagTable.is_on_course(
+  self,
+  saved: Snapshot,
+  original: TagTable,
+  at: Size,
+  slot: Size,
+) -> Bool {
+  opaque
+
+  if not original.has_snapshot(saved) { return true }
+  (@slots, @seed) == (original.slots, original.seed)
+    and @is_copy_up_to(original, at, slot)
+    and every place: Place {
+      @stored_at(place)
+        == if (place.bucket, place.slot) < (at, slot) { original.stored_at(place) } else { none }
+    }
+}
+
+spec fn TagTable.is_ready_for(
+  self,
+  saved: Snapshot,
+  original: TagTable,
+  at: Size,
+  slot: Size,
+) -> Bool {
+  if original.has_snapshot(saved)
+      and original.stored_at(Place { bucket: at, slot }) is some(entry) {
+    saved.entries.get(@size) == entry and @can_put_at(at, slot, entry.tag)
+  } else {
+    true
+  }
+}
+
+proof fn loading_starts(tags: TagTable, saved: Snapshot, original: TagTable) {
+  require tags.is_blank(), tags.slots == saved.slots, tags.seed == saved.seed
+  claim tags.is_on_course(saved, original, 0, 0)
+}
+
+proof fn next_entry_fits(
+  tags: TagTable,
+  saved: Snapshot,
+  original: TagTable,
+  at: Size,
+  slot: Size,
+) {
+  require tags.is_on_course(saved, original, at, slot)
+  claim tags.is_ready_for(saved, original, at, slot)
+
+  place = Place { bucket: at, slot }
+  if original.has_snapshot(saved) and original.stored_at(place) is some(entry) {
+    prove saved.entries.get(tags.size) == entry
+    prove tags.stored_at(place) is none
+    if slot > 0 {
+      previous = Place { bucket: at, slot: slot - 1 }
+      prove tags.stored_at(previous) == original.stored_at(previous)
+    }
+
+    if at < original.buckets.count() {
+      buckets.entry_fits_again(original.buckets, tags.buckets, place, entry)
+    }
+  }
+}
+
+proof fn slot_is_loaded(
+  was: TagTable,
+  now: TagTable,
+  saved: Snapshot,
+  original: TagTable,
+  at: Size,
+  slot: Size,
+) {
+  require at < saved.masks.size, slot < max_slots, was.is_on_course(saved, original, at, slot)
+  require if (saved.masks[at] >> slot) & 1 == 1 {
+    saved.entries.get(was.size) is some(entry)
+      and now.is_addition_to(was, Place { bucket: at, slot }, entry)
+  } else {
+    identical(now, was)
+  }
+
+  claim now.is_on_course(saved, original, at, slot + 1)
+
+  next_entry_fits(was, saved, original, at, slot)
+  prove every tag: Tag { original.is_stored_if_known(tag) } by {
+    known_tag_is_stored(original, tag)
+  }
+}
+
+proof fn bucket_is_loaded(tags: TagTable, saved: Snapshot, original: TagTable, at: Size) {
+  require at < saved.masks.size, tags.is_on_course(saved, original, at, max_slots)
+  claim tags.is_on_course(saved, original, at + 1, 0)
+
+  if original.has_snapshot(saved) { buckets.counts_carry_over(original.buckets, at) }
+}
+
+proof fn loading_ends(tags: TagTable, saved: Snapshot, original: TagTable) {
+  require original.has_snapshot(saved), tags.is_on_course(saved, original, saved.masks.size, 0)
+  claim tags.is_replica_of(original)
+
+  prove every tag: Tag { original.is_stored_if_known(tag) } by {
+    known_tag_is_stored(original, tag)
+  }
+}
