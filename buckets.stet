@@ -208,8 +208,6 @@ pub proof fn counts_carry_over(either: Buckets, at: Size) {
     } by {
       wide.padding_is_empty(buckets, at, slot)
     }
-
-    wide.padding_is_empty(buckets, at + 1, 0)
   }
 
   if either is :compact(buckets) and at < buckets.list.size {

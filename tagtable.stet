@@ -292,11 +292,12 @@ fn TagTable.from_snapshot(saved: Snapshot) -> TagTable? {
 
   for at, mask in saved.masks {
     invariant tags.slots == saved.slots
+
+    // So far, it's a copy of any table that has this snapshot.
     invariant every original: TagTable { tags.is_on_course(saved, original, at, 0) }
 
     if mask >> max_slots != 0 { return none }
     for slot in 0..max_slots {
-      invariant tags.slots == saved.slots
       invariant every original: TagTable { tags.is_on_course(saved, original, at, slot) }
 
       prove every original: TagTable { tags.is_ready_for(saved, original, at, slot) } by {
@@ -364,7 +365,7 @@ fn TagTable.entries(self) -> List<Entry> {
     proof buckets.counts_carry_over(@buckets, at)
   }
 
-  prove every tag: Tag { @is_stored_if_known(tag) } by { known_tag_is_stored(self, tag) }
+  prove every tag: Tag { @is_stored_if_known(tag) }
   entries
 }
 

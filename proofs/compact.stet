@@ -333,7 +333,5 @@ pub proof fn entry_fits_again(
   claim fresh.can_put_at(place.bucket, place.slot, entry.tag)
 
   home = original.home_at(place)
-  stored_key_belongs(original, home)
-  compact_bucket.search_finds_any_slot(original.list[place.bucket], home.key)
   homes_stay(original, fresh, entry.tag, home)
 }

@@ -17,6 +17,7 @@ pub proof fn resized_save_is_refused(original: TagTable, saved: [u8], bytes: [u8
   require saved.starts_with(bytes) or bytes.starts_with(saved)
   claim TagTable.load(bytes) fails
 
+  // If these bytes were a save too, the shorter of the two would be the start of the longer.
   if Snapshot.decode(bytes) returns other {
     if bytes.size < saved.size {
       snapshot.size_is_settled(other, bytes, original.to_snapshot(), saved)
@@ -41,7 +42,7 @@ pub proof fn changed_save_is_refused(
   if Snapshot.decode(bytes) succeeds { snapshot.byte_is_settled(saved, bytes, at, byte) }
 }
 
-// It has the same seed, and the same entry in each slot. Only a large table's marks may differ.
+// It has the same seed, and the same entry in each slot. A large table's marks may differ.
 spec fn TagTable.is_replica_of(self, original: TagTable) -> Bool {
   (@slots, @seed, @size) == (original.slots, original.seed, original.size)
     and (every place: Place { @stored_at(place) == original.stored_at(place) })
@@ -127,6 +128,7 @@ spec fn TagTable.is_on_course(
     }
 }
 
+// If the original has an entry in this slot, it's the snapshot's next one, and won't be refused.
 spec fn TagTable.is_ready_for(
   self,
   saved: Snapshot,
@@ -206,8 +208,4 @@ proof fn bucket_is_loaded(tags: TagTable, saved: Snapshot, original: TagTable, a
 proof fn loading_ends(tags: TagTable, saved: Snapshot, original: TagTable) {
   require original.has_snapshot(saved), tags.is_on_course(saved, original, saved.masks.size, 0)
   claim tags.is_replica_of(original)
-
-  prove every tag: Tag { original.is_stored_if_known(tag) } by {
-    known_tag_is_stored(original, tag)
-  }
 }

@@ -6,9 +6,6 @@ part of snapshot
 pub proof fn size_is_settled(one: Snapshot, short: [u8], other: Snapshot, long: [u8]) {
   require one.is_encoded_as(short), other.is_encoded_as(long), long.starts_with(short)
   claim short.size == long.size
-
-  loads_same(short, slots_at, long, slots_at)
-  loads_same(short, size_at, long, size_at)
 }
 
 // A changed byte is either in the checksum, or changes what that should be.
@@ -18,10 +15,5 @@ pub proof fn byte_is_settled(bytes: [u8], changed: [u8], at: Size, byte: u8) {
   claim byte == bytes[at]
 
   end = bytes.size - checksum_size
-  if at < end {
-    prove changed[..end] == bytes[..end].with_item_at(at, byte)
-    crc.crc32_shows_change(0, bytes[..end], at, byte)
-  } else {
-    prove changed[..end] == bytes[..end]
-  }
+  if at < end { crc.crc32_shows_change(0, bytes[..end], at, byte) }
 }

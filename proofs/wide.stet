@@ -68,6 +68,4 @@ pub proof fn padding_is_empty(buckets: WideBuckets, at: Size, slot: Size) {
   prove every later in at..buckets.list.size { buckets.list[later].size == 0 } by {
     prove buckets.list[later].lacks(buckets.list[later].tags[0])
   }
-
-  if at < buckets.list.size { prove buckets.list[at..].sum(one => Int(one.size)) == 0 }
 }
