@@ -33,14 +33,70 @@ This prints `runner 101`, `a stray` and `runner 102`.
 | Call | What it does |
 |-|-|
 | `TagTable(capacity, seed = 0)` | Makes a table that's at most nine-tenths full with `capacity` tags, at about 14 bytes a tag, or 12 from 707,788 tags up. It takes all that memory at once, and never grows by itself. |
+| `TagTable.from_start_list(rows, capacity, seed = 0)` | Makes the table that inserting the rows in order would give. A row may repeat an earlier one exactly. The first that can't be taken fails the call, with `Conflict { tag, first_row, row }` if its tag was listed for another runner, or with `Full { tag }`. Rows count from 0. |
 | `get(tag)` | Returns the runner, or none for a stray. |
 | `get_pack(tags, edit runners)` | Looks up many tags, into a slice of the same size. It's faster than `get` for a dozen tags or more, and twice as fast for a hundred in a table of millions. |
 | `insert(tag, runner)` | Adds a tag, or changes its runner. If there's no room for a new tag, it fails with `Full` and changes nothing. |
 | `remove(tag)` | Takes a tag out, and returns its runner or none. |
 | `rebuilt(capacity, seed)` | Returns a new table with the same entries, or fails with `Full`. |
+| `list()` | Returns a `Row` for every tag that's present, in ascending order of tag. |
+| `save()` | Returns the table as bytes, for you to store or send. |
+| `TagTable.load(bytes)` | Returns the table that was saved, or fails with a `LoadError`. |
 | `size`, `slot_count()` | How many tags it holds, and how many slots it has for them. |
 
 A large table first refuses a tag at about 99% full. A refusal below `capacity` is possible but rare: in twenty million trial fills at ten sizes it happened five times, all in tables for fewer than 70 tags. After one, call `rebuilt` with another seed or a larger capacity. The hash isn't cryptographic, so someone who chooses the tags could cause refusals, but not wrong answers or longer lookups.
+
+## From the start list to a mat
+
+```stet
+import race/tagtable { Row, TagTable }
+
+fn main() {
+  start_list = [Row { tag: 0xe280_0002, runner: 102 }, Row { tag: 0xe280_0001, runner: 101 }]
+  desk = TagTable.from_start_list(start_list, capacity: 50_000, seed: 7)
+  bytes = desk.save()
+
+  // A mat's box needs only the bytes.
+  mat = TagTable.load(bytes)
+  for row in mat.list() { Console.print("{row.tag.hex(8)} is runner {row.runner}") }
+}
+```
+
+This prints `e2800001 is runner 101` and `e2800002 is runner 102`.
+
+A loaded table has each tag in the same slot as the original. So it answers every later call as the original would, refusals included, and boxes that get the same late changes stay in step. While they run, `save` and `load` need about 16 bytes a tag besides the table and its bytes.
+
+A `LoadError` is the first of these that applies:
+
+| Failure | When |
+|-|-|
+| `:not_a_saved_table` | The bytes don't begin with the whole signature. |
+| `:unknown_version(number)` | All four bytes of the version are there, and it isn't 1. |
+| `:damaged` | Anything else is wrong. |
+
+### The saved layout
+
+Numbers are unsigned and little-endian, with no padding between them. A save of N tags in B buckets has exactly 41 + 12N + B bytes.
+
+| Offset | Bytes | What it is |
+|-|-|-|
+| 0 | 8 | The signature, `TAGTABLE` in ASCII |
+| 8 | 4 | The version, 1 |
+| 12 | 8 | S, the table's `slot_count()`. It's a multiple of 10, and at least 10 |
+| 20 | 8 | The seed |
+| 28 | 8 | N, the number of tags |
+| 36 | 12N | The entries. Each is a tag of 8 bytes, and then its runner of 4 |
+| 36 + 12N | B | A mask for each bucket, in order |
+| 36 + 12N + B | 1 | The stash's mask |
+| 37 + 12N + B | 4 | The checksum of all the bytes before it, from the signature on |
+
+- If S is under 786,432, then B is S / 5, and a bucket has five slots. Otherwise B is 2 × ⌈S / 12⌉, and a bucket has six. The stash always has five.
+- Bit k of a mask, counting from the lowest as 0, is set if slot k is used, and its other bits are clear. Where there are five slots, the used ones come first. Where there are six, there may be gaps.
+- The masks have N bits set in all, and the entries are in the order of those bits: bucket by bucket, from slot 0 up, with the stash last.
+- No tag is there twice, and each is in one of its two homes or the stash.
+- The checksum is the CRC-32 of zlib, gzip and PNG. Its polynomial is 0x04C11DB7, input and output are reflected, and it starts at 0xFFFFFFFF and is inverted at the end. The ASCII text `123456789` gives 0xCBF43926.
+
+`load` checks all of that. Another program needn't know a tag's homes to read every tag and runner, as test/layout.py does. To write a save it would, and scrambler.stet, placement.stet and compact.stet define them.
 
 ## How it works
 
@@ -62,7 +118,7 @@ If you build your program as a library for another language, its memory may come
 
 ## The demo and the benchmarks
 
-The demo identifies the reads of eight mats in a simulated marathon of 50,000 runners, stray tags included. bench/load.stet times a race day and three seasons' registers, and bench/main.stet also times a table that's filled until it refuses.
+The demo identifies the reads of eight mats in a simulated marathon of 50,000 runners, stray tags included. bench/load.stet times a race day and three seasons' registers, and bench/main.stet also times a table that's filled until it refuses, and one that's carried from a start list to a mat.
 
     stet build demo/main.stet -o tmp/demo && tmp/demo
     stet build bench/load.stet -o tmp/load && tmp/load
@@ -79,6 +135,8 @@ These are means from bench/load.stet, on one core of a shared Xeon server, with 
 | | The same, by `get_pack` | 14 to 19 ns |
 | | A removal, a replacement or a change of runner | 60 to 90 ns |
 
+With four million tags, `from_start_list`, `list`, `save` and `load` each take half a second or less.
+
 ## What's proved, and what's tested
 
 Proved, for both kinds of table and any seed, tags and order of calls:
@@ -91,15 +149,24 @@ Proved, for both kinds of table and any seed, tags and order of calls:
 - No two tags have the same hash, and a tag's two buckets are different ones. In a large table, either home and the bits stored there give back the whole tag, and each tag that's in its second home has its mark in the first.
 - `get`, `get_pack`, `insert`, `remove` and `rebuilt` always end, and the first four never allocate in a native build.
 - Those calls and `TagTable(…)` never panic, if a pack's two slices have the same size and a capacity is at most 2^48. Those two conditions are checked at run time. Running out of memory isn't covered.
+- A table that was loaded, from whatever bytes, or made from a start list keeps all of those rules on its slots, its tags and its calls.
+- A table from a start list gives each row's runner, and none for any other tag. A `Conflict` names the first row that disagrees with an earlier one, and its tag's first row. A `Full` names a tag that first appears after fifteen rows or more, with no conflict before it.
+- A listing has exactly the tags that give a runner, each once, with that runner, in ascending order.
+- A saved table always loads. The loaded one has the same size, slot count and seed, and every tag gives what it gave before, from the same slot.
+- A save that's cut short, lengthened or changed in any one byte is refused. Whenever `load` fails, it's with the first `LoadError` that applies.
+- `from_start_list`, `list`, `save` and `load` always end and never panic, with the same limit on a capacity and the same exception for memory.
 
-The main claims are in tagtable.stet and proofs/tagtable.stet, and `stet prove --list-claims` lists them. A build keeps some tests of indexes and counts, though they're proved never to fail. A program that imports the package proves about twenty of its claims again, the first time that it runs `stet prove`.
+The main claims are in tagtable.stet, proofs/tagtable.stet and proofs/loading.stet, and `stet prove --list-claims` lists them. A build keeps some tests of indexes and counts, though they're proved never to fail. A program that imports the package proves about two dozen of its claims again, the first time that it runs `stet prove`.
 
 Only tested:
 - That there's room for more than fifteen tags. The proofs show that any chain of moves that's found is safe, but not that the search finds one. Tests compare the search with a plain one, and cover a stashed tag going home, and filling tables to nine-tenths with many patterns of serial numbers (test/large.sh).
-- That the same seed and calls give the same table.
-- That a bucket takes 64 bytes, and starts on a cache line. test/alignment.py looks at 918 tables in a running program, including copies and rebuilt ones. It needs Python, and only runs on Linux.
+- That the same seed and calls give the same table and the same saved bytes, and that a start list gives the very table, or the very `Full`, that inserting its rows would.
+- That a loaded table saves to the same bytes, and then refuses just the tags that the original does (test/large.sh).
+- That a save takes at most 13 bytes a tag, plus one for every four slots, plus 100, and that a few bytes which claim a huge table are refused before its memory is taken.
+- That the layout is as this page says (test/layout.py), and that version 1's saves still load. tagtable.tests keeps a sample of each kind of table.
+- That a bucket takes 64 bytes, and starts on a cache line. test/alignment.py looks at 1,530 tables in a running program, including copied, rebuilt and loaded ones. It needs Python, and only runs on Linux.
 - That a lookup doesn't load a third bucket and then ignore it. test/two_buckets.sh watches which pages each lookup reads, so it can't see a prefetch. It needs a C compiler, and only runs on Linux.
 - That no lookup, insertion or removal waits for the system to supply a page of the table (test/paging.sh, on Linux).
-- That tens of millions of lookups, or a few million insertions, take under a minute (test/full_size.sh).
+- That tens of millions of lookups, a few million insertions, or listing, saving and loading four million tags, take under a minute (test/full_size.sh).
 
 The tests also compare the table with a Map, on generated steps, on hand-made collisions and at full size.
