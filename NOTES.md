@@ -1,7 +1,7 @@
 # Notes
 
 ## Open questions
-None.
+- What should a replacement do if the spare finds no room, even with the lost tag out? The ticket names only two refusals. For now it fails with `Full` and changes nothing, as an insertion does (rule 4), so the runner keeps the lost tag and the desk can try another spare. A removal and then an insertion would leave that runner with neither tag. So a box that still makes those two calls must be sent only the replacements that succeeded.
 
 ## Rules that must always hold
 1. A tag that was added, and not removed, gives the runner it was last given, however often it has been moved.
@@ -16,6 +16,9 @@ None.
 10. A listing has exactly the tags that give a runner, each once, with that runner.
 11. A loaded table saves to the same bytes as the original, and answers every later run of calls as it would, refusals included.
 12. Saved bytes that are cut short, lengthened or changed in any one byte are refused. No bytes cause a panic, and a few that claim a huge table are refused before that memory is taken.
+13. After a replacement, the spare gives the runner that the lost tag gave, and the lost tag gives none.
+14. A replacement never changes what any other tag gives, and never takes a spare from a runner who has it.
+15. A replacement leaves just the table that removing the lost tag and then inserting the spare would. One that's refused leaves the table exactly as it was.
 
 ## Other rules
 - A table has ten slots for each nine tags of its capacity, rounded up, and at least ten. So a capacity of 0 still takes a few tags. A large table may have up to ten slots more than `slot_count` says, since its buckets come in pairs of twelve slots.
