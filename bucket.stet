@@ -1,5 +1,7 @@
 // A bucket holds up to five tags and their runners, in one cache line.
 
+import ./chain { Place }
+
 pub const slot_count = 5
 
 pub type Slot = Int where 0 <= it < slot_count
@@ -8,6 +10,9 @@ pub data Entry { tag: u64, runner: u32 }
 
 // What came of storing an entry. If there was no room, nothing has changed.
 pub type Outcome = added | replaced | no_room
+
+// The runner of a tag that was taken out, and where that tag was.
+pub data Removal { runner: u32, place: Place }
 
 // What an unused slot holds. It's an ordinary tag too, so only `size` says which slots are used.
 pub const unused_tag: u64 = 0
@@ -142,6 +147,14 @@ pub fn Bucket.remove(edit self, slot: Slot) -> Entry {
   @set(@size - 1, Entry { tag: unused_tag, runner: 0 })
   @size -= 1
   removed
+}
+
+// Undoes `remove`. The entry that moved into the gap goes back to the end.
+pub fn Bucket.put_back(edit self, slot: Slot, entry: Entry) {
+  require @has_room(), slot <= @size
+
+  @push(@entry(slot))
+  @set(slot, entry)
 }
 
 // The plainest search, in whose terms the claims say what a bucket holds.

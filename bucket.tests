@@ -50,6 +50,16 @@ test "a removal closes the gap" {
   expect bucket.remove(1).tag == 11 and bucket.remove(0).tag == 12 and bucket == Bucket.new()
 }
 
+test "a removal can be undone, whichever slot it was from" {
+  size = each(1..=5)
+  slot = each(0..size)
+  before = bucket_of(List.filled_by(size, at => u64(at)))
+  var bucket = copy before
+  removed = bucket.remove(slot)
+  bucket.put_back(slot, removed)
+  expect bucket == before
+}
+
 test "two buckets are searched at once" {
   (first, second) = (bucket_of([10, 11, 12, 13, 14]), bucket_of([20, 21, 22]))
   slot = each(0..5)

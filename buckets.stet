@@ -1,6 +1,6 @@
 // A table's buckets are of one of two kinds, which its size decides.
 
-import ./bucket { Entry, Outcome }
+import ./bucket { Entry, Outcome, Removal }
 import ./chain { Place, max_slots }
 import ./compact { CompactBuckets }
 import ./compact_bucket { used_slots_add_up }
@@ -66,10 +66,18 @@ pub fn Buckets.put_at(edit self, at: Size, slot: Size, entry: Entry) -> Bool {
   }
 }
 
-pub inline fn Buckets.remove(edit self, tag: u64) -> u32? {
+pub inline fn Buckets.remove(edit self, tag: u64) -> Removal? {
   match edit self {
     :wide(buckets) => buckets.remove(tag)
     :compact(buckets) => buckets.remove(tag)
+  }
+}
+
+// Undoes the removal of this entry from this place. The buckets mustn't have changed since.
+pub fn Buckets.put_back(edit self, place: Place, entry: Entry) {
+  match edit self {
+    :wide(buckets) => buckets.list[place.bucket].put_back(place.slot, entry)
+    :compact(buckets) => buckets.list[place.bucket].put_back(place.slot)
   }
 }
 

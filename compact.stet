@@ -6,7 +6,7 @@
 
 part proofs/compact
 
-import ./bucket { Entry, Outcome }
+import ./bucket { Entry, Outcome, Removal }
 import ./chain { Chain, Place, Searchable }
 import ./compact_bucket { CompactBucket, Key, slot_count, slot_is_changed }
 import ./scrambler { Scrambler }
@@ -271,20 +271,20 @@ pub fn CompactBuckets.put_at(edit self, at: Size, slot: Size, entry: Entry) -> B
   true
 }
 
-pub fn CompactBuckets.remove(edit self, tag: u64) -> u32? {
+pub fn CompactBuckets.remove(edit self, tag: u64) -> Removal? {
   spec was = old self
 
   claim never panics
   claim @entry_count() == was.entry_count() - Int(result is not none)
   claim if result is none { identical(self, was) }
-  claim if was.is_valid() { result == was.runner_of(tag) }
+  claim if was.is_valid() { result?.runner == was.runner_of(tag) }
   claim if was.is_valid() { @is_valid() and @is_update_of(was, tag, none) }
 
   proof tag_is_in_one_home(self, tag)
   place = try @find(@first_home(tag))
   runner = @list[place.bucket].remove(place.slot)
   proof if was.is_valid() { tag_is_updated(was, self, tag, was.home_at(place), none) }
-  runner
+  Removal { runner, place }
 }
 
 pub inline fn CompactBuckets.entry_at(self, at: Size, slot: Size) -> Entry? {

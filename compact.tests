@@ -138,7 +138,7 @@ test "crowded buckets behave like a Map" (seed: u64, steps: List<Step>) {
   for step in steps {
     match step {
       :put(at, runner) => put_in_both(edit buckets, edit model, crowd[at], runner)
-      :remove(at) => expect buckets.remove(crowd[at]) == model.swap_remove(crowd[at])
+      :remove(at) => expect buckets.remove(crowd[at])?.runner == model.swap_remove(crowd[at])
       :put_run(from, runner) => for at in from..from + 12 {
         put_in_both(edit buckets, edit model, crowd[at * 7 % crowd_size], runner ^ u32(at))
       }

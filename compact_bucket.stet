@@ -183,6 +183,9 @@ pub inline fn CompactBucket.remove(edit self, slot: Slot) -> u32 {
   @runner(slot)
 }
 
+// Undoes `remove`, which leaves the key and the runner in their slot.
+pub fn CompactBucket.put_back(edit self, slot: Slot) { @set_flags(@flags() | (u32(1) << slot)) }
+
 // A bucket is marked when a tag that has it as its first home is stored in its second. A tag has
 // one of sixteen marks, so a search for a tag whose mark is missing can skip the second home. Marks
 // are never taken off, since tags share them. A stale one only costs that second look.

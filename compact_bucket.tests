@@ -57,6 +57,16 @@ test "a removal frees its slot for the next entry" {
   expect bucket.find(keys[6]) == slot and not bucket.has_room()
 }
 
+test "a removal is undone in its own slot, though an earlier one is free" {
+  slot = each(1..6)
+  var bucket = bucket_of(some_keys(6))
+  _ = bucket.remove(0)
+  before = bucket
+  _ = bucket.remove(slot)
+  bucket.put_back(slot)
+  expect bucket == before
+}
+
 test "a mark outlasts the entries, and changes none of them" (key: Key) {
   keys = some_keys(6)
   var bucket = bucket_of(keys[..5])

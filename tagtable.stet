@@ -197,7 +197,7 @@ pub fn TagTable.remove(edit self, tag: Tag) -> Runner? {
   runner = if @stashed(tag) is some(slot) {
     @stash.remove(slot).runner
   } else {
-    try @buckets.remove(tag)
+    (try @buckets.remove(tag)).runner
   }
 
   @size -= 1

@@ -3,7 +3,7 @@
 
 part proofs/wide
 
-import ./bucket { Bucket, Entry, Outcome, runner_in_either, slot_count, unused_tag }
+import ./bucket { Bucket, Entry, Outcome, Removal, runner_in_either, slot_count, unused_tag }
 import ./chain { Chain, Place, Searchable }
 import ./placement { Placement, max_half }
 
@@ -173,17 +173,17 @@ pub fn WideBuckets.put_at(edit self, at: Size, slot: Size, entry: Entry) -> Bool
   (at == first or at == second) and @list[at].push_at(slot, entry)
 }
 
-pub fn WideBuckets.remove(edit self, tag: u64) -> u32? {
+pub fn WideBuckets.remove(edit self, tag: u64) -> Removal? {
   spec was = old self
 
   claim never panics
-  claim if was.is_valid() { result == was.runner_of(tag) }
+  claim if was.is_valid() { result?.runner == was.runner_of(tag) }
   claim @entry_count() == was.entry_count() - Int(result is not none)
   claim if result is none { identical(self, was) }
   claim if was.is_valid() { @is_valid() and @is_update_of(was, tag, none) }
 
   place = try @find(tag, @placement.homes(tag))
-  @list[place.bucket].remove(place.slot).runner
+  Removal { runner: @list[place.bucket].remove(place.slot).runner, place }
 }
 
 pub inline fn WideBuckets.entry_at(self, at: Size, slot: Size) -> Entry? {
