@@ -7,7 +7,7 @@ pub module
 
 part proofs/tagtable, proofs/loading
 
-import ./bucket { Bucket, Entry }
+import ./bucket { Bucket, Entry, Removal }
 import ./buckets { Buckets }
 import ./chain { Place, max_slots }
 import ./compact_bucket { CompactBucket }
@@ -59,6 +59,20 @@ Conflict is Shown {
   fn text(self) -> Text {
     "rows {@first_row} and {@row} give tag {@tag.hex(16)} to different runners"
   }
+}
+
+// The tag that was to be replaced gives no runner.
+pub data UnknownTag { tag: Tag }
+
+UnknownTag is Shown {
+  fn text(self) -> Text { "no runner has tag {@tag.hex(16)}" }
+}
+
+// The spare that was to replace a tag already gives this runner.
+pub data SpareInUse { spare: Tag, runner: Runner }
+
+SpareInUse is Shown {
+  fn text(self) -> Text { "spare tag {@spare.hex(16)} is in use by runner {@runner}" }
 }
 
 // Why `load` refused some bytes: `:not_a_saved_table`, `:unknown_version(number)` or `:damaged`.
@@ -194,14 +208,27 @@ pub fn TagTable.remove(edit self, tag: Tag) -> Runner? {
   claim every other: Tag { other == tag or @get(other) == (old self).get(other) }
   claim if result is none { identical(self, old self) }
 
-  runner = if @stashed(tag) is some(slot) {
-    @stash.remove(slot).runner
-  } else {
-    (try @buckets.remove(tag)).runner
+  @take_out(tag)?.runner
+}
+
+// Takes a lost tag out, gives the spare to its runner, and returns that runner. The table is then
+// just as `remove` and `insert` would leave it. A refusal changes nothing, so if the spare finds no
+// room, the runner keeps the lost tag.
+pub fn TagTable.replace(edit self, lost: Tag, spare: Tag) -> Runner
+    fails UnknownTag | SpareInUse | Full {
+  // If the lost tag is unknown as well, that's the slip to report.
+  if @get(spare) is some(runner) and @get(lost) is not none { fail SpareInUse { spare, runner } }
+
+  // The removal comes first, since it may be what makes room for the spare.
+  removal = @take_out(lost) else fail UnknownTag { tag: lost }
+  @insert(spare, removal.runner) catch full {
+    // The stash is still full, so the lost tag came from a bucket.
+    @buckets.put_back(removal.place, Entry { tag: lost, runner: removal.runner })
+    @size += 1
+    fail full
   }
 
-  @size -= 1
-  runner
+  removal.runner
 }
 
 // Returns a new table with the same tags and runners, and leaves this one as it is. Use a larger
@@ -380,6 +407,17 @@ inline fn TagTable.entry_at(self, at: Size, slot: Size) -> Entry? {
   if at < @buckets.count() { return @buckets.entry_at(at, slot) }
   proof buckets.counts_carry_over(@buckets, at)
   if slot < @stash.size { @stash.entry(slot) } else { none }
+}
+
+inline fn TagTable.take_out(edit self, tag: Tag) -> Removal? {
+  removal = if @stashed(tag) is some(slot) {
+    Removal { runner: @stash.remove(slot).runner, place: Place { bucket: @buckets.count(), slot } }
+  } else {
+    try @buckets.remove(tag)
+  }
+
+  @size -= 1
+  removal
 }
 
 inline fn TagTable.stashed(self, tag: Tag) -> bucket.Slot? {

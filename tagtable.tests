@@ -287,6 +287,7 @@ type Step =
   | insert(FewTags, Runner)
   | insert_run(FewTags, Runner)
   | remove(FewTags)
+  | replace(FewTags, FewTags)
   | rebuild(SmallCapacity, u64)
 
 fn insert_in_both(edit tags: TagTable, edit model: Map<Tag, Runner>, tag: Tag, runner: Runner) {
@@ -303,12 +304,43 @@ fn remove_from_both(edit tags: TagTable, edit model: Map<Tag, Runner>, tag: Tag)
   expect tags.remove(tag) == model.swap_remove(tag)
 }
 
+// The model decides the slips, and a copy that makes the two calls decides the rest.
+fn replace_in_both(edit tags: TagTable, edit model: Map<Tag, Runner>, lost: Tag, fresh: Tag) {
+  before = copy tags
+  wearer = model.get(lost) else {
+    expect tags.replace(lost, fresh) fails UnknownTag { tag } and tag == lost
+    expect tags == before
+    return
+  }
+
+  if model.get(fresh) is some(holder) {
+    expect tags.replace(lost, fresh) fails SpareInUse { spare, runner }
+      and (spare, runner) == (fresh, holder)
+    expect tags == before
+    return
+  }
+
+  var by_two_calls = copy tags
+  _ = by_two_calls.remove(lost)
+  by_two_calls.insert(fresh, wearer) catch _ {
+    expect tags.replace(lost, fresh) fails Full { tag } and tag == fresh
+    expect tags == before
+    return
+  }
+
+  expect tags.replace(lost, fresh) == wearer
+  expect tags == by_two_calls
+  _ = model.swap_remove(lost)
+  model[fresh] = wearer
+}
+
 test "it behaves like a Map" (capacity: SmallCapacity, seed: u64, steps: List<Step>) {
   var tags = TagTable(capacity, seed), model = Map<Tag, Runner>()
   for step in steps {
     match step {
       :insert(tag, runner) => insert_in_both(edit tags, edit model, tag, runner)
       :remove(tag) => remove_from_both(edit tags, edit model, tag)
+      :replace(lost, spare) => replace_in_both(edit tags, edit model, lost, spare)
       :rebuild(new_capacity, new_seed) => tags = tags.rebuilt(new_capacity, new_seed) catch _ {
         // Any fifteen tags fit, in two buckets and the stash.
         expect model.size > 15
@@ -575,4 +607,108 @@ test "a large table that version 1 saved still loads" {
   loaded = TagTable.load(sample)
   expect loaded.slot_count() == 786_440 and loaded.save() == sample
   expect_same(loaded, Map.of_pairs(pairs_of(numbered_rows(7))))
+}
+
+// A test that calls this runs once with each kind of table.
+fn either_table_of(pairs: [(Tag, Runner)]) -> TagTable {
+  (capacity, seed) = each((9, u64(0)), (large_capacity, u64(5)))
+  TagTable.from_start_list(rows_of(pairs), capacity, seed)
+}
+
+test "a replacement gives the spare to the lost tag's runner" {
+  var tags = either_table_of([(10, 101), (20, 102), (30, 103)])
+  expect tags.replace(20, 25) == 102
+  expect tags.size == 3 and pairs_of(tags.list()) == [(10, 101), (25, 102), (30, 103)]
+
+  var runners: [Runner?; 2] = [999; 2]
+  tags.get_pack([20, 25], edit runners)
+  expect runners == [none, 102]
+}
+
+test "an unknown tag can't be replaced, whatever the spare is" {
+  var tags = either_table_of([(10, 101), (20, 102), (30, 103)])
+  before = tags.save()
+  expect tags.replace(40, each(50, 10, 40)) fails UnknownTag { tag: 40 }
+  expect tags.save() == before
+}
+
+test "a spare that's in use is refused, even if it's the lost tag" {
+  var tags = either_table_of([(10, 101), (20, 102), (30, 103)])
+  before = tags.save()
+  expect tags.replace(10, 30) fails SpareInUse { spare: 30, runner: 103 }
+  expect tags.replace(10, 10) fails SpareInUse { spare: 10, runner: 101 }
+  expect tags.save() == before
+}
+
+test "a slip's message names the tag" {
+  expect "{UnknownTag { tag: 0xe200_0001 }}" == "no runner has tag 00000000e2000001"
+  expect "{SpareInUse { spare: 0xe200_0001, runner: 103 }}"
+    == "spare tag 00000000e2000001 is in use by runner 103"
+}
+
+test "a runner's other tags stay, and a lost tag may be handed out again" {
+  var tags = either_table_of([(1, 7), (2, 7)])
+  expect tags.replace(1, 2) fails SpareInUse { spare: 2, runner: 7 }
+  expect tags.replace(1, 3) == 7 and pairs_of(tags.list()) == [(2, 7), (3, 7)]
+  expect tags.replace(1, 3) fails UnknownTag { tag: 1 }
+  expect tags.replace(3, 1) == 7 and pairs_of(tags.list()) == [(1, 7), (2, 7)]
+}
+
+test "a replacement reserves no tag or runner number" {
+  (last_tag, last_runner) = (u64.max_value(), u32.max_value())
+  var tags = either_table_of([(0, last_runner), (5, 0)])
+  expect tags.replace(0, last_tag) == last_runner and tags.replace(5, 0) == 0
+  expect pairs_of(tags.list()) == [(0, 0), (last_tag, last_runner)]
+}
+
+test "in a table with no room left, a spare takes the room that the lost tag leaves" {
+  var tags = full_table()
+  for n in 1..=15 { expect tags.replace(u64(n), u64(20 + n)) == u32(100 + n) }
+  expect tags.list() == numbered_rows(15).map(row => Row { ..row, tag: 20 + row.tag })
+}
+
+// The first three tags have the same homes, and the rest have another pair. The last is one too
+// many for that pair and the stash.
+fn expect_no_room_for_last(take tags: TagTable, worn: [Tag]) {
+  var model = Map<Tag, Runner>()
+  for at, tag in worn { insert_in_both(edit tags, edit model, tag, u32(at)) }
+
+  // In a large table this leaves a gap before the other two, which they mustn't move into.
+  remove_from_both(edit tags, edit model, worn[0])
+  (before, spare) = (copy tags, worn[worn.size - 1])
+  for lost in worn[1..3] {
+    expect tags.replace(lost, spare) fails Full { tag } and tag == spare
+    expect tags == before
+  }
+
+  // There's room for it in place of a rival, whether that's at home or in the stash.
+  replace_in_both(edit tags, edit model, worn[each(3, worn.size - 2)], spare)
+  expect model.has(spare)
+  expect_same(tags, model)
+}
+
+test "a runner keeps the lost tag if the spare finds no room" {
+  tags = TagTable(18)
+  expect_no_room_for_last(tags, tags_at(tags, (0, 2), 3) + tags_at(tags, (1, 3), 16))
+}
+
+test "a runner keeps the lost tag if the spare finds no room in a large table" {
+  var tags = TagTable(0)
+  large = compact.CompactBuckets(min_slots, seed: 0)
+  apart = List.filled_by(3, variant => tag_between(large, 8, 11, variant))
+  rivals = List.filled_by(18, variant => tag_between(large, 2, 5, variant))
+  (tags.buckets, tags.slots) = (:compact(large), min_slots)
+  expect_no_room_for_last(tags, apart + rivals)
+}
+
+test "a crowded table replaces a tag just when a removal and an insertion would succeed" {
+  var tags = TagTable(900, seed: u64(each(0..4))), model = Map<Tag, Runner>()
+  for serial in 0..1100 {
+    insert_in_both(edit tags, edit model, u64(serial), u32(serial))
+  }
+
+  worn = model.keys()
+  for lost in worn { replace_in_both(edit tags, edit model, lost, lost + 10_000) }
+  expect 0 < worn.count(tag => model.has(tag)) < worn.size
+  expect_same(tags, model)
 }
