@@ -7,6 +7,7 @@ import ../demo/race
 const field_size = 50_000
 const large_size = 4_000_000
 const lookups_per_case = 20_000_000
+const replacements = 2_000_000
 const pack_size = 64
 
 // Tags to look up, and the right answer for each.
@@ -138,8 +139,30 @@ fn time_carrying() {
   check(listed == rows.sorted_by(row => row.tag), "the listing")
 }
 
+// Two tables get the same replacements, one by `replace` and one by the calls that it stands for.
+fn time_replacing(size: Size) {
+  Console.print("Replacing tags in a table of {size.with_commas()}")
+  rows = List.filled_by(size, serial => Row { tag: tag_of(serial), runner: u32(serial) })
+  var tags = TagTable.from_start_list(rows, size), by_three_calls = copy tags
+  var start = Clock.monotonic()
+  for serial in 0..replacements { _ = tags.replace(tag_of(serial), tag_of(size + serial)) }
+  report("replace", replacements, start)
+
+  start = Clock.monotonic()
+  for serial in 0..replacements {
+    (lost, spare) = (tag_of(serial), tag_of(size + serial))
+    check(by_three_calls.get(spare) is none, "a spare")
+    by_three_calls.insert(spare, by_three_calls.remove(lost) else panic("it was there"))
+  }
+
+  report("get, remove and insert", replacements, start)
+  check(tags.save() == by_three_calls.save(), "the replacements")
+}
+
 fn main() {
   time_marathon()
   time_large_table()
   time_carrying()
+  time_replacing(field_size)
+  time_replacing(large_size)
 }

@@ -1,7 +1,7 @@
 // Checks what takes too long in a test that isn't optimized. It panics if something is wrong.
 
 import random
-import tagtable { Runner, Tag, TagTable }
+import tagtable { Full, Row, Runner, Tag, TagTable }
 
 // The least capacity whose buckets hold six tags each.
 const compact_capacity = 707_788
@@ -108,15 +108,20 @@ fn takes(edit tags: TagTable, serial: Int) -> Bool {
   true
 }
 
-// Which tags a crowded table refuses depends on the very slots that its entries are in.
-fn keep_in_step(capacity: Size) {
-  var original = TagTable(capacity), tried = 0
-  while tried - original.size < 100 {
+// A table that has refused a hundred tags.
+fn crowded(capacity: Size) -> TagTable {
+  var tags = TagTable(capacity), tried = 0
+  while tried - tags.size < 100 {
     tried += 1
-    _ = takes(edit original, tried)
+    _ = takes(edit tags, tried)
   }
 
-  var loaded = reloaded(original)
+  tags
+}
+
+// Which tags a crowded table refuses depends on the very slots that its entries are in.
+fn keep_in_step(capacity: Size) {
+  var original = crowded(capacity), loaded = reloaded(original)
   for serial in 1..=1000 {
     check(loaded.remove(u64(serial)) == original.remove(u64(serial)), "a late removal")
   }
@@ -135,6 +140,38 @@ fn keep_in_step(capacity: Size) {
   check(loaded.save() == original.save() and restarted.save() == original.save(), "the last save")
 }
 
+// One box replaces tags in one call, and another still makes two.
+fn replace_in_step(capacity: Size) {
+  rows = List.filled_by(capacity, at => Row { tag: u64(at + 1), runner: u32(at + 1) })
+  var original = TagTable.from_start_list(rows, capacity), loaded = reloaded(original)
+  for serial in 1..=1000 {
+    (lost, spare) = (u64(serial), u64(10_000_000 + serial))
+    check(original.replace(lost, spare) == u32(serial), "a replacement")
+    _ = loaded.remove(lost)
+    loaded.insert(spare, u32(serial))
+  }
+
+  check(loaded.save() == original.save(), "the save after the replacements")
+}
+
+// The second box only hears of the replacements that succeed, so the others must leave no trace.
+fn replace_when_crowded(capacity: Size) {
+  var original = crowded(capacity), loaded = reloaded(original), refusals = 0
+  for serial in 1..=10_000 {
+    (lost, spare) = (u64(serial), u64(10_000_000 + serial))
+    runner = original.replace(lost, spare) catch Full(_) {
+      refusals += 1
+      continue
+    }
+
+    check(loaded.remove(lost) == runner, "a replacement in a crowded table")
+    loaded.insert(spare, runner)
+  }
+
+  check(0 < refusals < 10_000, "the count of spares that found no room")
+  check(loaded.save() == original.save(), "the save after the refusals")
+}
+
 fn main() {
   var rng = random.new(5)
   fill_with_patterns(450, rounds: 200, edit rng)
@@ -147,5 +184,7 @@ fn main() {
   for capacity in [50_000, compact_capacity - 1, compact_capacity, 1_000_003] {
     compare_with_map(capacity, edit rng)
     keep_in_step(capacity)
+    replace_in_step(capacity)
+    replace_when_crowded(capacity)
   }
 }

@@ -23,7 +23,8 @@ fn faults_in_calls(edit tags: TagTable) -> Int {
     if tags.get(tag) is not none { panic("wrong: a stray") }
     tags.insert(tag, 1)
     tags.get_pack([tag; pack_size], edit runners)
-    if tags.remove(tag) != runners[0] { panic("wrong: a runner") }
+    if tags.replace(tag, ~tag) != 1 { panic("wrong: a replacement") }
+    if tags.remove(~tag) != runners[0] { panic("wrong: a runner") }
   }
 
   page_faults() - before
