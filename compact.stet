@@ -271,7 +271,7 @@ pub fn CompactBuckets.put_at(edit self, at: Size, slot: Size, entry: Entry) -> B
   true
 }
 
-pub fn CompactBuckets.remove(edit self, tag: u64) -> Removal? {
+pub inline fn CompactBuckets.remove(edit self, tag: u64) -> Removal? {
   spec was = old self
 
   claim never panics

@@ -173,7 +173,7 @@ pub fn WideBuckets.put_at(edit self, at: Size, slot: Size, entry: Entry) -> Bool
   (at == first or at == second) and @list[at].push_at(slot, entry)
 }
 
-pub fn WideBuckets.remove(edit self, tag: u64) -> Removal? {
+pub inline fn WideBuckets.remove(edit self, tag: u64) -> Removal? {
   spec was = old self
 
   claim never panics
