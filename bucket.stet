@@ -135,7 +135,7 @@ pub fn Bucket.remove(edit self, slot: Slot) -> Entry {
   spec was = old self
 
   require slot < @size
-  claim @size == was.size - 1 and result == was.entry(slot)
+  claim @size == was.size - 1 and result == was.entry(slot) and @is_removal_from(was, slot)
   claim if was.has_no_repeats() {
     @has_no_repeats() and every tag: u64 {
       @runner_of(tag) == if tag == result.tag { none } else { was.runner_of(tag) }
@@ -152,6 +152,9 @@ pub fn Bucket.remove(edit self, slot: Slot) -> Entry {
 // Undoes `remove`. The entry that moved into the gap goes back to the end.
 pub fn Bucket.put_back(edit self, slot: Slot, entry: Entry) {
   require @has_room(), slot <= @size
+  claim every was: Bucket {
+    if (old self).is_removal_from(was, slot) and was.entry(slot) == entry { identical(self, was) }
+  }
 
   @push(@entry(slot))
   @set(slot, entry)
@@ -169,6 +172,13 @@ pub spec fn Bucket.runner_of(self, tag: u64) -> u32? {
 }
 
 pub spec fn Bucket.lacks(self, tag: u64) -> Bool { @runner_of(tag) is none }
+
+// It's what's left once this slot's entry has gone, and the last has taken its place.
+pub spec fn Bucket.is_removal_from(self, was: Bucket, gone: Int) -> Bool {
+  0 <= gone <= @size and @size == was.size - 1 and every slot in 0..slot_count {
+    slot == @size or @entry(slot) == was.entry(if slot == gone { @size } else { slot })
+  }
+}
 
 pub spec fn Bucket.has_no_repeats(self) -> Bool {
   opaque

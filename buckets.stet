@@ -75,6 +75,10 @@ pub inline fn Buckets.remove(edit self, tag: u64) -> Removal? {
 
 // Undoes the removal of this entry from this place. The buckets mustn't have changed since.
 pub fn Buckets.put_back(edit self, place: Place, entry: Entry) {
+  claim every was: Buckets {
+    if (old self).is_removal_from(was, place, entry) { identical(self, was) }
+  }
+
   match edit self {
     :wide(buckets) => buckets.list[place.bucket].put_back(place.slot, entry)
     :compact(buckets) => buckets.list[place.bucket].put_back(place.slot)
@@ -189,6 +193,13 @@ pub spec fn Buckets.has_full_homes(self, tag: u64) -> Bool {
   match self {
     :wide(buckets) => buckets.has_full_homes(tag)
     :compact(buckets) => buckets.has_full_homes(tag)
+  }
+}
+
+pub spec fn Buckets.is_removal_from(self, was: Buckets, place: Place, entry: Entry) -> Bool {
+  match self {
+    :wide(buckets) => was is :wide(before) and buckets.is_removal_from(before, place, entry)
+    :compact(buckets) => was is :compact(before) and buckets.is_removal_from(before, place)
   }
 }
 

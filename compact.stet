@@ -277,6 +277,7 @@ pub inline fn CompactBuckets.remove(edit self, tag: u64) -> Removal? {
   claim never panics
   claim @entry_count() == was.entry_count() - Int(result is not none)
   claim if result is none { identical(self, was) }
+  claim if result is some(removal) { @is_removal_from(was, removal.place) }
   claim if was.is_valid() { result?.runner == was.runner_of(tag) }
   claim if was.is_valid() { @is_valid() and @is_update_of(was, tag, none) }
 
@@ -516,4 +517,13 @@ spec fn CompactBuckets.is_result_of_put(
       (outcome is :replaced) == (was.runner_of(entry.tag) is not none)
         and (outcome is :no_room or (@is_valid() and @is_update_of(was, entry.tag, entry.runner)))
     }
+}
+
+// An entry has left this place, and no other bucket has changed.
+pub spec fn CompactBuckets.is_removal_from(self, was: CompactBuckets, place: Place) -> Bool {
+  @has_homes_of(was)
+    and place.bucket < @list.size
+    and place.slot < slot_count
+    and @list[place.bucket].is_removal_from(was.list[place.bucket], place.slot)
+    and every at, one in @list { at == place.bucket or identical(one, was.list[at]) }
 }

@@ -172,6 +172,7 @@ pub inline fn CompactBucket.remove(edit self, slot: Slot) -> u32 {
 
   proved require @is_used(slot)
   claim @size() == was.size() - 1 and @keeps_marks_of(was) and result == was.runner(slot)
+  claim @is_removal_from(was, slot)
   claim if was.has_no_repeats() {
     @has_no_repeats() and every other: Key {
       @runner_of(other) == if other == was.key(slot) { none } else { was.runner_of(other) }
@@ -184,7 +185,13 @@ pub inline fn CompactBucket.remove(edit self, slot: Slot) -> u32 {
 }
 
 // Undoes `remove`, which leaves the key and the runner in their slot.
-pub fn CompactBucket.put_back(edit self, slot: Slot) { @set_flags(@flags() | (u32(1) << slot)) }
+pub fn CompactBucket.put_back(edit self, slot: Slot) {
+  claim every was: CompactBucket {
+    if (old self).is_removal_from(was, slot) { identical(self, was) }
+  }
+
+  @set_flags(@flags() | (u32(1) << slot))
+}
 
 // A bucket is marked when a tag that has it as its first home is stored in its second. A tag has
 // one of sixteen marks, so a search for a tag whose mark is missing can skip the second home. Marks
@@ -215,7 +222,7 @@ inline fn mark_of(key: Key) -> u32 { u32(1) << Int((key.check >> 27) | 16) }
 inline fn CompactBucket.flags(self) -> u32 { @bytes.load_le32(flags_at) }
 
 inline fn CompactBucket.set_flags(edit self, flags: u32) {
-  claim @flags() == flags
+  claim @flags() == flags and @differs_only_in_flags(old self)
   claim every slot in 0..slot_count { @is_same_at(old self, slot) }
 
   @bytes.store_le32(flags_at, flags)
@@ -284,4 +291,17 @@ pub spec fn CompactBucket.differs_only_at(self, was: CompactBucket, changed: Slo
   every slot in 0..slot_count {
     slot == changed or (@is_used(slot) == was.is_used(slot) and @is_same_at(was, slot))
   }
+}
+
+spec fn CompactBucket.differs_only_in_flags(self, was: CompactBucket) -> Bool {
+  opaque
+
+  every at in 0..flags_at { @bytes[at] == was.bytes[at] }
+}
+
+// Nothing has changed but this slot's flag, which is now clear.
+pub spec fn CompactBucket.is_removal_from(self, was: CompactBucket, gone: Slot) -> Bool {
+  opaque
+
+  was.is_used(gone) and @flags() == was.flags() & ~(u32(1) << gone) and @differs_only_in_flags(was)
 }

@@ -216,6 +216,43 @@ pub fn TagTable.remove(edit self, tag: Tag) -> Runner? {
 // room, the runner keeps the lost tag.
 pub fn TagTable.replace(edit self, lost: Tag, spare: Tag) -> Runner
     fails UnknownTag | SpareInUse | Full {
+  spec was = old self
+
+  claim never allocates
+  claim never panics
+  claim terminates
+  claim if succeeds {
+    was.get(lost) == result and @get(spare) == result and @get(lost) is none
+  }
+
+  claim @size == was.size
+
+  // Nobody goes untimed: no other tag changes, a spare is never taken from a runner, and a refusal
+  // doesn't cost a runner the tag that they had.
+  claim every other: Tag {
+    other == lost or other == spare or @get(other) == was.get(other)
+  }
+
+  claim if was.get(spare) is some(runner) { @get(spare) == runner }
+  claim if fails { identical(self, was) }
+
+  claim (fails UnknownTag(_)) == (was.get(lost) is none)
+  claim (fails SpareInUse(_)) == (was.get(lost) is not none and was.get(spare) is not none)
+  claim if fails UnknownTag(unknown) { unknown.tag == lost }
+  claim if fails SpareInUse(used) { used.spare == spare and was.get(spare) == used.runner }
+  claim if fails Full(full) {
+    full.tag == spare and @size > sure_to_fit and not @stash.has_room()
+  }
+
+  claim if fails Full(_) { @buckets.has_full_homes(spare) }
+
+  // A box that still makes two calls stays in step, and has no more room for the spare.
+  claim if succeeds {
+    was.after_two_calls(lost, spare) is some(other) and identical(self, other)
+  }
+
+  claim if fails Full(_) { was.after_two_calls(lost, spare) is none }
+
   // If the lost tag is unknown as well, that's the slip to report.
   if @get(spare) is some(runner) and @get(lost) is not none { fail SpareInUse { spare, runner } }
 
@@ -223,7 +260,10 @@ pub fn TagTable.replace(edit self, lost: Tag, spare: Tag) -> Runner
   removal = @take_out(lost) else fail UnknownTag { tag: lost }
   @insert(spare, removal.runner) catch full {
     // The stash is still full, so the lost tag came from a bucket.
-    @buckets.put_back(removal.place, Entry { tag: lost, runner: removal.runner })
+    entry = Entry { tag: lost, runner: removal.runner }
+    prove @buckets.is_removal_from(was.buckets, removal.place, entry)
+    @buckets.put_back(removal.place, entry)
+    prove identical(@buckets, was.buckets)
     @size += 1
     fail full
   }

@@ -180,6 +180,10 @@ pub inline fn WideBuckets.remove(edit self, tag: u64) -> Removal? {
   claim if was.is_valid() { result?.runner == was.runner_of(tag) }
   claim @entry_count() == was.entry_count() - Int(result is not none)
   claim if result is none { identical(self, was) }
+  claim if result is some(removal) {
+    @is_removal_from(was, removal.place, Entry { tag, runner: removal.runner })
+  }
+
   claim if was.is_valid() { @is_valid() and @is_update_of(was, tag, none) }
 
   place = try @find(tag, @placement.homes(tag))
@@ -357,4 +361,18 @@ spec fn WideBuckets.is_update_of(self, was: WideBuckets, tag: u64, runner: u32?)
   every other: u64 {
     @runner_of(other) == if other == tag { runner } else { was.runner_of(other) }
   }
+}
+
+// This entry has left this place, and no other bucket has changed.
+pub spec fn WideBuckets.is_removal_from(
+  self,
+  was: WideBuckets,
+  place: Place,
+  entry: Entry,
+) -> Bool {
+  @placement == was.placement
+    and place.bucket < @list.size
+    and @list[place.bucket].is_removal_from(was.list[place.bucket], place.slot)
+    and was.list[place.bucket].entry(place.slot) == entry
+    and every at, one in @list { at == place.bucket or identical(one, was.list[at]) }
 }

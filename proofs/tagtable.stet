@@ -15,6 +15,14 @@ pub proof fn known_tag_is_stored(tags: TagTable, tag: Tag) {
   if tags.buckets.runner_of(tag) is not none { buckets.known_tag_is_stored(tags.buckets, tag) }
 }
 
+// What a box that makes two calls is left with, or none if either is refused.
+fn TagTable.after_two_calls(self, lost: Tag, spare: Tag) -> TagTable? {
+  var tags = copy self
+  runner = try tags.remove(lost)
+  tags.insert(spare, runner) catch _ { return none }
+  tags
+}
+
 spec fn TagTable.is_stored_if_known(self, tag: Tag) -> Bool {
   runner_in(@stash, @buckets, tag) is none
     or (@place_of(tag) is some(place)
