@@ -48,7 +48,7 @@ pub proof fn hash_is_undone(scrambler: Scrambler, tag: u64) {
   product_is_undone(fold(mixed *% middle_multiplier), last_multiplier, last_inverse)
   fold_is_undone(mixed *% middle_multiplier)
   product_is_undone(mixed, middle_multiplier, middle_inverse)
-  fold_is_undone(keyed *% first_multiplier)
+  fold_is_undone(keyed *% first_multiplier)  // The prover would find this step by itself.
   product_is_undone(keyed, first_multiplier, first_inverse)
 }
 
@@ -63,7 +63,7 @@ pub proof fn tag_is_undone(scrambler: Scrambler, hash: u64) {
   product_is_undone(fold(mixed), first_inverse, first_multiplier)
   fold_is_undone(mixed)
   product_is_undone(fold(hash *% last_inverse), middle_inverse, middle_multiplier)
-  fold_is_undone(hash *% last_inverse)
+  fold_is_undone(hash *% last_inverse)  // The prover would find this step by itself.
   product_is_undone(hash, last_inverse, last_multiplier)
 }
 
