@@ -14,9 +14,9 @@ fn main() {
   tags.insert(0xe280_0001, 101)
   tags.insert(0xe280_0002, 102)
 
-  // Runner 102 has lost a tag, and is given another.
-  tags.insert(0xe280_0003, 102)
-  _ = tags.remove(0xe280_0002)
+  // Runner 102 has lost a tag, and is given a spare.
+  bib = tags.replace(lost: 0xe280_0002, spare: 0xe280_0003)
+  Console.print("check bib {bib}")
 
   if tags.get(0xe280_0001) is some(runner) { Console.print("runner {runner}") }
 
@@ -28,7 +28,7 @@ fn main() {
 }
 ```
 
-This prints `runner 101`, `a stray` and `runner 102`.
+This prints `check bib 102`, `runner 101`, `a stray` and `runner 102`.
 
 | Call | What it does |
 |-|-|
@@ -38,6 +38,7 @@ This prints `runner 101`, `a stray` and `runner 102`.
 | `get_pack(tags, edit runners)` | Looks up many tags, into a slice of the same size. It's faster than `get` for a dozen tags or more, and twice as fast for a hundred in a table of millions. |
 | `insert(tag, runner)` | Adds a tag, or changes its runner. If there's no room for a new tag, it fails with `Full` and changes nothing. |
 | `remove(tag)` | Takes a tag out, and returns its runner or none. |
+| `replace(lost, spare)` | Takes the lost tag out, gives the spare to its runner, and returns that runner. It may be refused, as below, and then changes nothing. |
 | `rebuilt(capacity, seed)` | Returns a new table with the same entries, or fails with `Full`. |
 | `list()` | Returns a `Row` for every tag that's present, in ascending order of tag. |
 | `save()` | Returns the table as bytes, for you to store or send. |
@@ -45,6 +46,20 @@ This prints `runner 101`, `a stray` and `runner 102`.
 | `size`, `slot_count()` | How many tags it holds, and how many slots it has for them. |
 
 A large table first refuses a tag at about 99% full. A refusal below `capacity` is possible but rare: in twenty million trial fills at ten sizes it happened five times, all in tables for fewer than 70 tags. After one, call `rebuilt` with another seed or a larger capacity. The hash isn't cryptographic, so someone who chooses the tags could cause refusals, but not wrong answers or longer lookups.
+
+## Replacing a lost tag
+
+`replace` leaves just the table that `remove(lost)` and then `insert(spare, runner)` would, so it saves to the same bytes, and a box that makes those two calls stays in step. The runner's other tags stay. The lost tag is then a stray, and may be handed out again.
+
+A refusal changes nothing, and is the first of these that applies:
+
+| Failure | When |
+|-|-|
+| `UnknownTag { tag }` | The lost tag gives no runner. |
+| `SpareInUse { spare, runner }` | The spare already gives a runner, even the same one. So a tag can't replace itself. |
+| `Full { tag }` | The spare finds no room, even with the lost tag out. That's as rare as a refused insertion. The runner keeps the lost tag, and another spare may fit. |
+
+Send a box that makes the two calls only the replacements that succeeded. It would take a spare that's in use from its runner, and after a `Full` it would leave the runner with neither tag.
 
 ## From the start list to a mat
 
@@ -118,7 +133,7 @@ If you build your program as a library for another language, its memory may come
 
 ## The demo and the benchmarks
 
-The demo identifies the reads of eight mats in a simulated marathon of 50,000 runners, stray tags included. bench/load.stet times a race day and three seasons' registers, and bench/main.stet also times a table that's filled until it refuses, and one that's carried from a start list to a mat.
+The demo identifies the reads of eight mats in a simulated marathon of 50,000 runners, stray tags included. bench/load.stet times a race day and three seasons' registers, and bench/main.stet also times a table that's filled until it refuses, one that's carried from a start list to a mat, and replacements.
 
     stet build demo/main.stet -o tmp/demo && tmp/demo
     stet build bench/load.stet -o tmp/load && tmp/load
@@ -133,9 +148,9 @@ These are means from bench/load.stet, on one core of a shared Xeon server, with 
 | 4 million tags, in 47 MB | An insertion, while it's filled | 40 to 60 ns |
 | | A random lookup, by `get` | 28 to 38 ns |
 | | The same, by `get_pack` | 14 to 19 ns |
-| | A removal, a replacement or a change of runner | 60 to 90 ns |
+| | A removal, a new tag in its place or a change of runner | 60 to 90 ns |
 
-With four million tags, `from_start_list`, `list`, `save` and `load` each take half a second or less.
+With four million tags, `from_start_list`, `list`, `save` and `load` each take half a second or less. In a table of either size, `replace` takes as long as a `get`, a `remove` and an `insert` together.
 
 ## What's proved, and what's tested
 
@@ -144,10 +159,12 @@ Proved, for both kinds of table and any seed, tags and order of calls:
 - After `insert`, the tag gives that runner. `remove` returns the tag's runner, and the tag then gives none. Neither changes what any other tag gives, however many entries move. So a tag gives its latest runner, and a stray or a removed tag gives none.
 - A tag that gives a runner is stored in exactly one slot, of its two buckets or the stash. Nothing else is stored, and `size` counts those slots.
 - An insertion that's refused leaves the table exactly as it was, and so does a removal that returns none. Only a new tag is refused, and only if both its buckets and the stash are full, so any fifteen tags fit.
+- After `replace`, the spare gives the runner that the lost tag gave, which is the one returned, and the lost tag gives none. The table is exactly what `remove` and then `insert` would leave. A replacement never changes what any other tag gives, and never takes a spare from a runner who has it.
+- A replacement that's refused leaves the table exactly as it was. It fails with `UnknownTag` just when the lost tag gives no runner, and otherwise with `SpareInUse` just when the spare gives one. Failing those, it fails with `Full` just when inserting the spare after the removal would. Each failure names the right tag, and `SpareInUse` the right runner.
 - If `rebuilt` succeeds, the new table has just the same tags, runners and size. It always succeeds for up to fifteen tags.
 - `get` and `get_pack` give the answer of a plain search of the stash and the tag's two buckets, so no other bucket affects it. `get` calls each of the buckets' search functions at most four times, however large or full the table is.
 - No two tags have the same hash, and a tag's two buckets are different ones. In a large table, either home and the bits stored there give back the whole tag, and each tag that's in its second home has its mark in the first.
-- `get`, `get_pack`, `insert`, `remove` and `rebuilt` always end, and the first four never allocate in a native build.
+- `get`, `get_pack`, `insert`, `remove`, `replace` and `rebuilt` always end, and the first five never allocate in a native build.
 - Those calls and `TagTable(…)` never panic, if a pack's two slices have the same size and a capacity is at most 2^48. Those two conditions are checked at run time. Running out of memory isn't covered.
 - A table that was loaded, from whatever bytes, or made from a start list keeps all of those rules on its slots, its tags and its calls.
 - A table from a start list gives each row's runner, and none for any other tag. A `Conflict` names the first row that disagrees with an earlier one, and its tag's first row. A `Full` names a tag that first appears after fifteen rows or more, with no conflict before it.
@@ -166,7 +183,7 @@ Only tested:
 - That the layout is as this page says (test/layout.py), and that version 1's saves still load. tagtable.tests keeps a sample of each kind of table.
 - That a bucket takes 64 bytes, and starts on a cache line. test/alignment.py looks at 1,530 tables in a running program, including copied, rebuilt and loaded ones. It needs Python, and only runs on Linux.
 - That a lookup doesn't load a third bucket and then ignore it. test/two_buckets.sh watches which pages each lookup reads, so it can't see a prefetch. It needs a C compiler, and only runs on Linux.
-- That no lookup, insertion or removal waits for the system to supply a page of the table (test/paging.sh, on Linux).
-- That tens of millions of lookups, a few million insertions, or listing, saving and loading four million tags, take under a minute (test/full_size.sh).
+- That no lookup, insertion, removal or replacement waits for the system to supply a page of the table (test/paging.sh, on Linux).
+- That tens of millions of lookups, a few million insertions or replacements, or listing, saving and loading four million tags, take under a minute (test/full_size.sh).
 
 The tests also compare the table with a Map, on generated steps, on hand-made collisions and at full size.
