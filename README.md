@@ -154,31 +154,44 @@ With four million tags, `from_start_list`, `list`, `save` and `load` each take h
 
 ## What's proved, and what's tested
 
-Proved, for both kinds of table and any seed, tags and order of calls:
-- A new table is empty, and has ten slots for each nine tags of its capacity, or more. Every table really has the slots that `slot_count` says, and at most ten more.
+The rules below are proved for both kinds of table, and for any seed, tags and order of calls. They also hold for a table that was made from a start list, or loaded from whatever bytes.
+
+They share one gap: room is proved for just fifteen tags. That a table takes as many as its capacity is only tested, for `insert`, `replace`, `rebuilt` and `from_start_list` alike.
+
+Tags and runners:
+- A new table is empty, and has at least ten slots for each nine tags of its capacity. Every table has the slots that `slot_count` says, and at most ten more.
 - After `insert`, the tag gives that runner. `remove` returns the tag's runner, and the tag then gives none. Neither changes what any other tag gives, however many entries move. So a tag gives its latest runner, and a stray or a removed tag gives none.
-- A tag that gives a runner is stored in exactly one slot, of its two buckets or the stash. Nothing else is stored, and `size` counts those slots.
-- An insertion that's refused leaves the table exactly as it was, and so does a removal that returns none. Only a new tag is refused, and only if both its buckets and the stash are full, so any fifteen tags fit.
-- After `replace`, the spare gives the runner that the lost tag gave, which is the one returned, and the lost tag gives none. The table is exactly what `remove` and then `insert` would leave. A replacement never changes what any other tag gives, and never takes a spare from a runner who has it.
-- A replacement that's refused leaves the table exactly as it was. It fails with `UnknownTag` just when the lost tag gives no runner, and otherwise with `SpareInUse` just when the spare gives one. Failing those, it fails with `Full` just when inserting the spare after the removal would. Each failure names the right tag, and `SpareInUse` the right runner.
-- If `rebuilt` succeeds, the new table has just the same tags, runners and size. It always succeeds for up to fifteen tags.
-- `get` and `get_pack` give the answer of a plain search of the stash and the tag's two buckets, so no other bucket affects it. `get` calls each of the buckets' search functions at most four times, however large or full the table is.
-- No two tags have the same hash, and a tag's two buckets are different ones. In a large table, either home and the bits stored there give back the whole tag, and each tag that's in its second home has its mark in the first.
-- `get`, `get_pack`, `insert`, `remove`, `replace` and `rebuilt` always end, and the first five never allocate in a native build.
-- Those calls and `TagTable(…)` never panic, if a pack's two slices have the same size and a capacity is at most 2^48. Those two conditions are checked at run time. Running out of memory isn't covered.
-- A table that was loaded, from whatever bytes, or made from a start list keeps all of those rules on its slots, its tags and its calls.
-- A table from a start list gives each row's runner, and none for any other tag. A `Conflict` names the first row that disagrees with an earlier one, and its tag's first row. A `Full` names a tag that first appears after fifteen rows or more, with no conflict before it.
+- Each tag that's present is stored exactly once, in one of its two buckets or the stash. Nothing else is stored, and `size` counts those tags.
+- `get` and `get_pack` give the same answer, which depends only on the stash and the tag's two buckets. Those are always two different buckets.
+- `get` makes no more than a fixed number of searches, however large or full the table is.
+- An insertion that's refused leaves the table exactly as it was, and so does a removal that returns none. Only a new tag is refused, and only if both its buckets and the stash are full.
+- If `rebuilt` succeeds, the new table has just the same tags and runners. It always succeeds for up to fifteen tags.
+
+Replacing a tag:
+- After `replace`, the spare gives the runner that the lost tag gave, and the lost tag gives none. The call returns that runner.
+- The table is then exactly what `remove` and then `insert` would leave.
+- A replacement never changes what any other tag gives, and never takes a spare from a runner who has it.
+- A replacement is refused in just the three cases under "Replacing a lost tag", with the first failure that applies, which names the right tag and runner. The table is then exactly as it was.
+
+Start lists, listings and saves:
+- A table from a start list gives each row's runner, and none for any other tag.
+- A `Conflict` names the first row that disagrees with an earlier one, and the first row with that tag. If a start list fails with `Full`, that names a listed tag, and no conflict comes before that tag's first row.
 - A listing has exactly the tags that give a runner, each once, with that runner, in ascending order.
 - A saved table always loads. The loaded one has the same size, slot count and seed, and every tag gives what it gave before, from the same slot.
 - A save that's cut short, lengthened or changed in any one byte is refused. Whenever `load` fails, it's with the first `LoadError` that applies.
-- `from_start_list`, `list`, `save` and `load` always end and never panic, with the same limit on a capacity and the same exception for memory.
 
-The main claims are in tagtable.stet, proofs/tagtable.stet and proofs/loading.stet, and `stet prove --list-claims` lists them. A build keeps some tests of indexes and counts, though they're proved never to fail. A program that imports the package proves about two dozen of its claims again, the first time that it runs `stet prove`.
+Crashes and memory:
+- No call panics, if a pack's two slices have the same size and a capacity is at most 2^48. Those two conditions are checked at run time. Running out of memory isn't covered.
+- `get`, `get_pack`, `insert`, `remove` and `replace` never allocate in a native build.
+- Those five always end, and so do `rebuilt`, `from_start_list`, `list`, `save` and `load`.
+
+The main claims are in tagtable.stet, proofs/tagtable.stet and proofs/loading.stet. `stet prove --list-claims` lists them, along with those on the hash and the marks that they rest on. A build keeps some tests of indexes and counts, though they're proved never to fail. A program that imports the package proves about two dozen of its claims again, the first time that it runs `stet prove`.
 
 Only tested:
 - That there's room for more than fifteen tags. The proofs show that any chain of moves that's found is safe, but not that the search finds one. Tests compare the search with a plain one, and cover a stashed tag going home, and filling tables to nine-tenths with many patterns of serial numbers (test/large.sh).
 - That the same seed and calls give the same table and the same saved bytes, and that a start list gives the very table, or the very `Full`, that inserting its rows would.
-- That a loaded table saves to the same bytes, and then refuses just the tags that the original does (test/large.sh).
+- That a box with a loaded table stays in step with the original: it saves to the same bytes, and refuses just the same tags, as both get later changes and replacements (test/large.sh).
+- That `load` refuses bytes that have a right checksum but list a tag twice, put one outside its homes or have the wrong masks, as another program might write them. The proofs show that whatever loads is a sound table, but not that it has every tag in such bytes.
 - That a save takes at most 13 bytes a tag, plus one for every four slots, plus 100, and that a few bytes which claim a huge table are refused before its memory is taken.
 - That the layout is as this page says (test/layout.py), and that version 1's saves still load. tagtable.tests keeps a sample of each kind of table.
 - That a bucket takes 64 bytes, and starts on a cache line. test/alignment.py looks at 1,530 tables in a running program, including copied, rebuilt and loaded ones. It needs Python, and only runs on Linux.
