@@ -12,7 +12,7 @@ All of it was from a separate project that imports the package.
 - Rebuilding with the same seed, which inserts in the order of the hash, into larger and smaller tables of both kinds. Each took under a second.
 - Saves that were cut, doubled, padded or spliced, and 520,000 that were edited and given a right checksum. Each was refused, or gave a sound table that saved to those same bytes.
 - The same calls in a development build, an optimized one and a Python library, which gave saves with the same checksums. JavaScript, WebAssembly and other processors weren't tried.
-- README.md's two examples, the demo and bench/main.stet, which do what it says. The slowest call is a refused insertion, at 40 to 130 µs.
+- README.md's two examples, the demo and bench/main.stet, which do what it says. In an overfilled table, a refused insertion takes 40 to 130 µs.
 
 ### For the owner to decide
 README.md or NOTES.md names each of these gaps, so none is counted as a bug.
