@@ -1,0 +1,31 @@
+#!/bin/sh
+# Makes a separate project that imports the package, with README.md's examples and the programs in
+# checks/no_panic/. None may be warned about the package, whether or not it forbids panics.
+set -e
+
+project=tmp/importer
+rm -rf $project
+mkdir -p $project
+cp package.stet $project
+for program in checks/no_panic/*.stet; do
+  sed 's|^import tagtable|import race/tagtable|' "$program" > "$project/${program##*/}"
+done
+
+awk -v project=$project '
+  /^```stet/ { file = project "/example" ++count ".stet"; print "must not panic\n" > file; next }
+  /^```/ { file = "" }
+  file { print > file }' README.md
+
+cd $project
+stet add ../.. race/tagtable
+test -f example2.stet
+for program in *.stet; do
+  if [ "$program" = package.stet ]; then continue; fi
+  sed '/^must not panic$/d' "$program" > "lax_$program"
+  for file in "$program" "lax_$program"; do
+    stet check -v "$file" > check.txt 2>&1 || { cat check.txt; exit 1; }
+    if grep 'warning:.*tagtable\|tagtable.*warning:' check.txt; then exit 1; fi
+  done
+
+  rm "lax_$program"
+done
