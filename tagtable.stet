@@ -5,6 +5,8 @@
 
 pub module
 
+must not panic
+
 part proofs/tagtable, proofs/loading
 
 import ./bucket { Bucket, Entry, Removal }

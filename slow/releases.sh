@@ -9,7 +9,7 @@ cd tmp/importer
 # Standard input is what the file should hold.
 expect() { diff - "$1"; }
 
-for name in one_tag example1 example2 desk any_bytes any_capacity; do
+for name in one_tag example1 example2 desk any_bytes any_capacity every_call; do
   stet release $name.stet -o out/$name
 done
 
@@ -38,6 +38,10 @@ for capacity in 50000 -1 281474976710657; do
   out/any_capacity $capacity || echo "exit $?"
 done > said.txt
 printf '%s\n' "55560 slots" "exit 1" "exit 1" | expect said.txt
+
+echo 1 2 5 | out/every_call > said.txt
+printf '%s\n' "spare tag 0000000000000002 is in use by runner 2" "6 tags in 10 slots" \
+  "3 backed up, 2 strays" | expect said.txt
 
 # The caller still has to show that the capacity is in range.
 sed '/if capacity < 0/d; s/, max_capacity//' any_capacity.stet > unchecked.stet

@@ -3,6 +3,17 @@
 # checks/no_panic/. None may be warned about the package, whether or not it forbids panics.
 set -e
 
+# An importer's release can't rule out a panic by any claim that rests on a `proved require`.
+if grep -n 'proved require' ./*.stet proofs/*.stet; then exit 1; fi
+
+# slow/releases.sh only shows that the calls which a program makes can be released.
+for call in $(sed -n 's/^pub .*fn TagTable\.\([a-z_]*\).*/\1/p' tagtable.stet); do
+  if [ "$call" != new ] && ! grep -q "\.$call(" checks/no_panic/every_call.stet; then
+    echo "checks/no_panic/every_call.stet doesn't call $call"
+    exit 1
+  fi
+done
+
 project=tmp/importer
 rm -rf $project
 mkdir -p $project
