@@ -15,25 +15,31 @@ const max_nodes = 2 + 12 + 72 + 432
 // No bucket of either kind has more slots than this.
 pub const max_slots = 6
 
+pub type SlotCount = Int where 1 <= it <= max_slots
+
 // Where an entry is, in a list of buckets.
 pub data Place { bucket: Size, slot: Size }
 
 // What the search has to know about a list of buckets.
 pub trait Searchable {
-  slots_per_bucket(self) -> Int
+  bucket_count(self) -> Size
+  slots_per_bucket(self) -> SlotCount
 
   has_room(self, at: Size) -> Bool
+    require at < @bucket_count()
     claim result == not @is_full(at)
 
   prefetch(self, at: Size)
+    require at < @bucket_count()
 
   // Where the entry at this place would go if it were moved.
   other_home(self, place: Place) -> Size
+    require place.bucket < @bucket_count(), place.slot < @slots_per_bucket()
+    claim result < @bucket_count()
     claim result == @destination(place.bucket, place.slot)
 
-  // The same answers for claims to use, which are defined for any numbers.
-  spec bucket_count(self) -> Int
-  spec is_full(self, at: Int) -> Bool
+  // The same answers for contracts and claims to use, which are defined for any numbers.
+  is_full(self, at: Int) -> Bool
   spec destination(self, at: Int, slot: Int) -> Int
 }
 
@@ -49,8 +55,10 @@ pub type Chain {
 //
 // The search keeps no set of visited buckets. A chain that passed through a bucket twice would move
 // the wrong entry, but it has a shortcut, and a breadth-first search finds that first.
-pub fn find<B: Searchable>(buckets: B, homes: (Size, Size)) -> Chain? {
-  proved require buckets.is_full(homes.0), buckets.is_full(homes.1)
+//
+// If this were `pub`, its guards would have to be proved for any Searchable that might be written.
+internal fn find<B: Searchable>(buckets: B, homes: (Size, Size)) -> Chain? {
+  require buckets.is_full(homes.0), buckets.is_full(homes.1)
   claim never panics
   claim if result is some(found) { found.makes_room(buckets, homes) }
 
@@ -58,16 +66,18 @@ pub fn find<B: Searchable>(buckets: B, homes: (Size, Size)) -> Chain? {
   var roots: [Size; root_count] = [0; root_count]
   if search(buckets, homes, edit roots) is some(chain) { return chain }
 
-  slots = buckets.slots_per_bucket()
   var tree: [Size; max_nodes] = [0; max_nodes]
-  search(buckets, homes, edit tree[..root_count * (1 + slots * (1 + slots * (1 + slots)))])
+  search(buckets, homes, edit tree[..tree_size(buckets.slots_per_bucket())])
 }
+
+// How many nodes are in the tree's first `max_moves` levels.
+fn tree_size(slots: SlotCount) -> Size { root_count * (1 + slots * (1 + slots * (1 + slots))) }
 
 // Searches as far as the tree has room for. It's stored level by level, as a heap is, so a node
 // needs no link to its parent.
 inline fn search<B: Searchable>(buckets: B, homes: (Size, Size), edit tree: [Size]) -> Chain? {
-  proved require buckets.is_full(homes.0), buckets.is_full(homes.1)
-  proved require root_count <= tree.size <= nodes_within(max_moves - 1, buckets.slots_per_bucket())
+  require buckets.is_full(homes.0), buckets.is_full(homes.1)
+  require root_count <= tree.size <= tree_size(buckets.slots_per_bucket())
   claim never panics
   claim if result is some(found) { found.makes_room(buckets, homes) }
 
@@ -101,29 +111,33 @@ inline fn search<B: Searchable>(buckets: B, homes: (Size, Size), edit tree: [Siz
 // Follows the tree from `leaf`, the node for the bucket `end`, up to its root.
 inline fn trace_back<B: Searchable>(buckets: B, tree: [Size], leaf: Size, end: Size) -> Chain {
   spec homes = (tree[0], tree[1])
+  spec is_found = has_searched(buckets, homes, tree, leaf)
+    and end == bucket_at(buckets, homes, leaf)
+    and not buckets.is_full(end)
 
-  proved require root_count <= tree.size <= nodes_within(max_moves - 1, buckets.slots_per_bucket())
-  proved require root_count <= leaf < root_count + tree.size * buckets.slots_per_bucket()
-  proved require has_searched(buckets, homes, tree, leaf)
-  proved require end == bucket_at(buckets, homes, leaf), not buckets.is_full(end)
+  require root_count <= tree.size <= tree_size(buckets.slots_per_bucket())
+  require root_count <= leaf < root_count + tree.size * buckets.slots_per_bucket()
   claim never panics
-  claim result.makes_room(buckets, homes)
+  claim if is_found { result.makes_room(buckets, homes) }
 
   slots = buckets.slots_per_bucket()
   var chain = Chain { moves: [Place { bucket: 0, slot: 0 }; max_moves], size: 0, end }
   var node = leaf
   while node >= root_count {
     invariant 0 <= node <= leaf and node < nodes_within(max_moves - chain.size, slots)
-    invariant chain.end == end and chain.is_sound(buckets)
-    invariant chain.bucket(chain.size) == bucket_at(buckets, homes, node)
+    invariant chain.end == end
+    invariant if is_found { chain.is_sound(buckets) }
+    invariant if is_found { chain.bucket(chain.size) == bucket_at(buckets, homes, node) }
 
     // The search met this bucket here first, and met the rest of the chain later.
-    invariant is_first_visit(buckets, homes, node)
-    invariant every step in 0..chain.size {
-      every earlier in 0..node + 1 { bucket_at(buckets, homes, earlier) != chain.bucket(step) }
+    invariant if is_found { is_first_visit(buckets, homes, node) }
+    invariant if is_found {
+      every step in 0..chain.size {
+        every earlier in 0..node + 1 { bucket_at(buckets, homes, earlier) != chain.bucket(step) }
+      }
     }
 
-    proof parent_is_first_visit(buckets, homes, node)
+    proof if is_found { parent_is_first_visit(buckets, homes, node) }
     parent = (node - root_count) / slots
     chain.moves[chain.size] = Place { bucket: tree[parent], slot: (node - root_count) % slots }
     chain.size += 1

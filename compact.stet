@@ -7,7 +7,7 @@
 part proofs/compact
 
 import ./bucket { Entry, Outcome, Removal }
-import ./chain { Chain, Place, Searchable }
+import ./chain { Chain, Place, Searchable, SlotCount }
 import ./compact_bucket { CompactBucket, Key, slot_count, slot_is_changed }
 import ./scrambler { Scrambler }
 
@@ -303,7 +303,8 @@ pub inline fn CompactBuckets.entry_at(self, at: Size, slot: Size) -> Entry? {
 }
 
 pub CompactBuckets is Searchable {
-  fn slots_per_bucket(self) -> Int { slot_count }
+  fn bucket_count(self) -> Size { @list.size }
+  fn slots_per_bucket(self) -> SlotCount { slot_count }
   fn has_room(self, at: Size) -> Bool { @list[at].has_room() }
   fn prefetch(self, at: Size) { @list[at].prefetch() }
 
@@ -311,8 +312,7 @@ pub CompactBuckets is Searchable {
     @opposite(Home { bucket: place.bucket, key: @list[place.bucket].key(place.slot) }).bucket
   }
 
-  spec fn bucket_count(self) -> Int { @list.size }
-  spec fn is_full(self, at: Int) -> Bool { 0 <= at < @list.size and not @list[at].has_room() }
+  fn is_full(self, at: Int) -> Bool { 0 <= at < @list.size and not @list[at].has_room() }
 
   spec fn destination(self, at: Int, slot: Int) -> Int {
     opaque

@@ -4,7 +4,7 @@
 part proofs/wide
 
 import ./bucket { Bucket, Entry, Outcome, Removal, runner_in_either, slot_count, unused_tag }
-import ./chain { Chain, Place, Searchable }
+import ./chain { Chain, Place, Searchable, SlotCount }
 import ./placement { Placement, max_half }
 
 // `get_pack` finds the homes of this many tags before it reads any of them, a row at a time.
@@ -203,7 +203,8 @@ pub inline fn WideBuckets.entry_at(self, at: Size, slot: Size) -> Entry? {
 }
 
 pub WideBuckets is Searchable {
-  fn slots_per_bucket(self) -> Int { slot_count }
+  fn bucket_count(self) -> Size { @list.size }
+  fn slots_per_bucket(self) -> SlotCount { slot_count }
   fn has_room(self, at: Size) -> Bool { @list[at].has_room() }
   fn prefetch(self, at: Size) { @list.prefetch(at) }
 
@@ -211,8 +212,7 @@ pub WideBuckets is Searchable {
     @placement.other_home(@list[place.bucket].entry(place.slot).tag, place.bucket)
   }
 
-  spec fn bucket_count(self) -> Int { @list.size }
-  spec fn is_full(self, at: Int) -> Bool { 0 <= at < @list.size and not @list[at].has_room() }
+  fn is_full(self, at: Int) -> Bool { 0 <= at < @list.size and not @list[at].has_room() }
 
   spec fn destination(self, at: Int, slot: Int) -> Int {
     opaque
