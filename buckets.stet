@@ -75,6 +75,7 @@ pub inline fn Buckets.remove(edit self, tag: u64) -> Removal? {
 
 // Undoes the removal of this entry from this place. The buckets mustn't have changed since.
 pub fn Buckets.put_back(edit self, place: Place, entry: Entry) {
+  require @can_put_back(place)
   claim every was: Buckets {
     if (old self).is_removal_from(was, place, entry) { identical(self, was) }
   }
@@ -82,6 +83,14 @@ pub fn Buckets.put_back(edit self, place: Place, entry: Entry) {
   match edit self {
     :wide(buckets) => buckets.list[place.bucket].put_back(place.slot, entry)
     :compact(buckets) => buckets.list[place.bucket].put_back(place.slot)
+  }
+}
+
+fn Buckets.can_put_back(self, place: Place) -> Bool {
+  match self {
+    :wide(buckets) =>
+      buckets.list.get(place.bucket) is some(one) and one.has_room() and place.slot <= one.size
+    :compact(buckets) => place.bucket < buckets.list.size and place.slot < compact_bucket.slot_count
   }
 }
 
@@ -197,6 +206,8 @@ pub spec fn Buckets.has_full_homes(self, tag: u64) -> Bool {
 }
 
 pub spec fn Buckets.is_removal_from(self, was: Buckets, place: Place, entry: Entry) -> Bool {
+  claim if result { @can_put_back(place) }
+
   match self {
     :wide(buckets) => was is :wide(before) and buckets.is_removal_from(before, place, entry)
     :compact(buckets) => was is :compact(before) and buckets.is_removal_from(before, place)
