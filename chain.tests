@@ -36,7 +36,7 @@ test "the shortest chain is found, and moves each entry to its other home" {
   expect moves.size == length and moves.end == path[length]
 
   newcomer = Entry { tag: u64.max_value(), runner: 7 }
-  buckets.apply(moves, newcomer)
+  expect buckets.put_by_chain(newcomer, (0, 8))
   expect sorted_entries(buckets.list) == before + [newcomer]
   expect buckets.list[path[0]].matches(newcomer.tag) != 0
   for entry in before {

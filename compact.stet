@@ -7,7 +7,7 @@
 part proofs/compact
 
 import ./bucket { Entry, Outcome, Removal }
-import ./chain { Chain, Place, Searchable, SlotCount }
+import ./chain { Place, Searchable, SlotCount }
 import ./compact_bucket { CompactBucket, Key, slot_count, slot_is_changed }
 import ./scrambler { Scrambler }
 
@@ -231,9 +231,8 @@ fn CompactBuckets.put_anywhere(edit self, first: Home, runner: u32) -> Outcome {
     @list[first.bucket].mark(first.key)
     @list[second.bucket].push(second.key, runner)
     proof if was.is_valid() { tag_is_updated(was, self, tag, second, runner) }
-  } else {
-    found = chain.find(self, (first.bucket, second.bucket)) else return :no_room
-    @apply(found, first, runner)
+  } else if not @put_by_chain(first, second.bucket, runner) {
+    return :no_room
   }
 
   :added
@@ -324,18 +323,22 @@ pub CompactBuckets is Searchable {
   }
 }
 
-// Stores the tag that the chain was found for. The buckets mustn't have changed since the search.
-fn CompactBuckets.apply(edit self, found: Chain, first: Home, runner: u32) {
+// Stores a tag whose homes are both full, by moving others aside. Returns false if it can't.
+fn CompactBuckets.put_by_chain(edit self, first: Home, second: Size, runner: u32) -> Bool {
   spec was = old self
   spec tag = was.tag_at(first)
-  spec is_new = was.is_valid() and was.runner_of(tag) is none
+  spec is_new = was.is_valid()
+    and was.runner_of(tag) is none
+    and first == was.first_home(tag)
+    and second == was.opposite(first).bucket
 
-  proved require first.bucket < @list.size and first == @first_home(tag)
-  proved require found.makes_room(self, (first.bucket, @opposite(first).bucket))
+  require not @list[first.bucket].has_room(), not @list[second].has_room()
   claim never panics
-  claim @entry_count() == was.entry_count() + 1
-  claim if is_new { @is_valid() and @is_update_of(was, tag, runner) }
+  claim @entry_count() == was.entry_count() + Int(result)
+  claim if not result { identical(self, was) }
+  claim if result and is_new { @is_valid() and @is_update_of(was, tag, runner) }
 
+  found = chain.find(self, (first.bucket, second)) else return false
   var key = first.key, carried = runner
   spec var carried_tag = tag
   if found.moves[found.size - 1].bucket != first.bucket {
@@ -387,6 +390,8 @@ fn CompactBuckets.apply(edit self, found: Chain, first: Home, runner: u32) {
   proof if is_new {
     tag_is_updated(before, self, carried_tag, Home { bucket: found.end, key }, carried)
   }
+
+  true
 }
 
 inline fn CompactBuckets.find(self, first: Home) -> Place? {

@@ -4,7 +4,7 @@
 part proofs/wide
 
 import ./bucket { Bucket, Entry, Outcome, Removal, runner_in_either, slot_count, unused_tag }
-import ./chain { Chain, Place, Searchable, SlotCount }
+import ./chain { Place, Searchable, SlotCount }
 import ./placement { Placement, max_half }
 
 // `get_pack` finds the homes of this many tags before it reads any of them, a row at a time.
@@ -149,8 +149,7 @@ pub fn WideBuckets.put(edit self, entry: Entry) -> Outcome {
     return :added
   }
 
-  @apply(chain.find(self, homes) else return :no_room, entry)
-  :added
+  if @put_by_chain(entry, homes) { :added } else { :no_room }
 }
 
 pub fn WideBuckets.put_at(edit self, at: Size, slot: Size, entry: Entry) -> Bool {
@@ -224,16 +223,19 @@ pub WideBuckets is Searchable {
   }
 }
 
-// Stores the entry that the chain was found for. The buckets mustn't have changed since the search.
-pub fn WideBuckets.apply(edit self, found: Chain, entry: Entry) {
+// Stores an entry whose homes are both full, by moving others aside. Returns false if it can't.
+pub fn WideBuckets.put_by_chain(edit self, entry: Entry, homes: (Size, Size)) -> Bool {
   spec was = old self
-  spec is_new = was.is_valid() and was.runner_of(entry.tag) is none
+  spec is_new =
+    was.is_valid() and was.runner_of(entry.tag) is none and homes == was.placement.homes(entry.tag)
 
-  proved require found.makes_room(self, @placement.homes(entry.tag))
+  require not @list[homes.0].has_room(), not @list[homes.1].has_room()
   claim never panics
-  claim @entry_count() == was.entry_count() + 1
-  claim if is_new { @is_valid() and @is_update_of(was, entry.tag, entry.runner) }
+  claim @entry_count() == was.entry_count() + Int(result)
+  claim if not result { identical(self, was) }
+  claim if result and is_new { @is_valid() and @is_update_of(was, entry.tag, entry.runner) }
 
+  found = chain.find(self, homes) else return false
   var carried = entry
   for step, place in reverse found.moves[..found.size] {
     invariant @placement == was.placement and @entry_count() == was.entry_count()
@@ -268,6 +270,8 @@ pub fn WideBuckets.apply(edit self, found: Chain, entry: Entry) {
   proof if is_new {
     tag_is_updated(before, self, found.end, carried.tag, carried.runner)
   }
+
+  true
 }
 
 fn WideBuckets.plain_get(self, tag: u64) -> u32? {
