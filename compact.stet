@@ -207,15 +207,16 @@ pub inline fn CompactBuckets.put(edit self, entry: Entry) -> Outcome {
 fn CompactBuckets.put_anywhere(edit self, first: Home, runner: u32) -> Outcome {
   spec was = old self
   spec tag = was.tag_at(first)
+  spec is_sound = was.is_valid() and first == was.first_home(tag)
 
-  proved require first.bucket < @list.size and first == @first_home(tag)
+  require first.bucket < @list.size
   claim never panics
-  claim @is_result_of_put(was, Entry { tag, runner }, result)
+  claim if first == was.first_home(tag) { @is_result_of_put(was, Entry { tag, runner }, result) }
 
   proof tag_is_in_one_home(self, tag)
   if @find(first) is some(place) {
     @list[place.bucket].set_runner(place.slot, runner)
-    proof if was.is_valid() {
+    proof if is_sound {
       slot_is_changed(was.list[place.bucket], @list[place.bucket], place.slot)
       tag_is_updated(was, self, tag, was.home_at(place), runner)
     }
@@ -226,11 +227,11 @@ fn CompactBuckets.put_anywhere(edit self, first: Home, runner: u32) -> Outcome {
   second = @opposite(first)
   if @list[first.bucket].has_room() {
     @list[first.bucket].push(first.key, runner)
-    proof if was.is_valid() { tag_is_updated(was, self, tag, first, runner) }
+    proof if is_sound { tag_is_updated(was, self, tag, first, runner) }
   } else if @list[second.bucket].has_room() {
     @list[first.bucket].mark(first.key)
     @list[second.bucket].push(second.key, runner)
-    proof if was.is_valid() { tag_is_updated(was, self, tag, second, runner) }
+    proof if is_sound { tag_is_updated(was, self, tag, second, runner) }
   } else if not @put_by_chain(first, second.bucket, runner) {
     return :no_room
   }
@@ -397,7 +398,7 @@ fn CompactBuckets.put_by_chain(edit self, first: Home, second: Size, runner: u32
 inline fn CompactBuckets.find(self, first: Home) -> Place? {
   spec away = @opposite(first)
 
-  proved require first.bucket < @list.size
+  require first.bucket < @list.size
   claim if result is some(place) {
     @is_at(first, place) or @is_at(away, place)
   } else {

@@ -153,7 +153,7 @@ pub inline fn CompactBucket.push(edit self, key: Key, runner: u32) {
 pub fn CompactBucket.fill(edit self, slot: Slot, key: Key, runner: u32) {
   spec was = old self
 
-  proved require not @is_used(slot)
+  require not @is_used(slot)
   claim @size() == was.size() + 1 and @keeps_marks_of(was)
   claim @differs_only_at(was, slot) and @has_at(slot, key) and @runner(slot) == runner
   claim if was.has_no_repeats() and was.lacks(key) {
@@ -170,10 +170,9 @@ pub fn CompactBucket.fill(edit self, slot: Slot, key: Key, runner: u32) {
 pub inline fn CompactBucket.remove(edit self, slot: Slot) -> u32 {
   spec was = old self
 
-  proved require @is_used(slot)
-  claim @size() == was.size() - 1 and @keeps_marks_of(was) and result == was.runner(slot)
-  claim @is_removal_from(was, slot)
-  claim if was.has_no_repeats() {
+  claim @keeps_marks_of(was) and result == was.runner(slot)
+  claim if was.is_used(slot) { @size() == was.size() - 1 and @is_removal_from(was, slot) }
+  claim if was.is_used(slot) and was.has_no_repeats() {
     @has_no_repeats() and every other: Key {
       @runner_of(other) == if other == was.key(slot) { none } else { was.runner_of(other) }
     }

@@ -468,15 +468,19 @@ inline fn TagTable.stashed(self, tag: Tag) -> bucket.Slot? {
 
 // Returns false, with nothing changed, if the stash is full and none of its tags can leave.
 fn add_to_stash(edit stash: Bucket, edit buckets: Buckets, entry: Entry) -> Bool {
-  proved require buckets.is_valid() and is_stash_for(stash, buckets)
-  proved require runner_in(stash, buckets, entry.tag) is none
+  spec is_new = (old buckets).is_valid()
+    and is_stash_for(old stash, old buckets)
+    and runner_in(old stash, old buckets, entry.tag) is none
+
   claim never panics
-  claim buckets.is_valid() and is_stash_for(stash, buckets)
+  claim if is_new { buckets.is_valid() and is_stash_for(stash, buckets) }
   claim buckets.usable_slots() == (old buckets).usable_slots()
   claim buckets.shape() == (old buckets).shape()
-  claim buckets.entry_count() + stash.size
-    == (old buckets).entry_count() + old stash.size + Int(result)
-  claim if result {
+  claim if is_new {
+    buckets.entry_count() + stash.size == (old buckets).entry_count() + old stash.size + Int(result)
+  }
+
+  claim if result and is_new {
     every tag: Tag {
       runner_in(stash, buckets, tag)
         == if tag == entry.tag {
@@ -485,7 +489,9 @@ fn add_to_stash(edit stash: Bucket, edit buckets: Buckets, entry: Entry) -> Bool
           runner_in(old stash, old buckets, tag)
         }
     }
-  } else {
+  }
+
+  claim if not result {
     identical(stash, old stash) and identical(buckets, old buckets) and not stash.has_room()
   }
 
@@ -499,7 +505,7 @@ fn add_to_stash(edit stash: Bucket, edit buckets: Buckets, entry: Entry) -> Bool
   for slot in 0..bucket.slot_count {
     invariant identical(stash, old stash) and identical(buckets, old buckets)
 
-    prove stash.runner_of(stash.tags[slot]) == stash.runners[slot]
+    prove if is_new { stash.runner_of(stash.tags[slot]) == stash.runners[slot] }
     if buckets.put(stash.entry(slot)) is not :no_room {
       stash.set(slot, entry)
       return true

@@ -282,15 +282,16 @@ fn WideBuckets.plain_get(self, tag: u64) -> u32? {
 }
 
 inline fn WideBuckets.find(self, tag: u64, homes: (Size, Size)) -> Place? {
-  proved require homes == @placement.homes(tag)
-  claim if result is some(place) {
-    one = @list[place.bucket]
-    @is_home(tag, place.bucket)
-      and place.slot < one.size
-      and one.tags[place.slot] == tag
-      and one.runner_of(tag) == one.runners[place.slot]
-  } else {
-    @runner_of(tag) is none
+  claim if homes == @placement.homes(tag) {
+    if result is some(place) {
+      one = @list[place.bucket]
+      @is_home(tag, place.bucket)
+        and place.slot < one.size
+        and one.tags[place.slot] == tag
+        and one.runner_of(tag) == one.runners[place.slot]
+    } else {
+      @runner_of(tag) is none
+    }
   }
 
   // A tag is about as likely to be in one home as in the other, so the choice between them is
