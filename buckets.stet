@@ -259,3 +259,9 @@ pub proof fn entry_fits_again(original: Buckets, fresh: Buckets, place: Place, e
     compact.entry_fits_again(one, other, place, entry)
   }
 }
+
+// A removal fills no bucket. Without this step, the proof of `replace` needs a long search.
+pub proof fn homes_were_full(now: Buckets, was: Buckets, place: Place, entry: Entry, tag: u64) {
+  require now.is_removal_from(was, place, entry), now.has_full_homes(tag)
+  claim was.has_full_homes(tag)
+}

@@ -302,5 +302,7 @@ spec fn CompactBucket.differs_only_in_flags(self, was: CompactBucket) -> Bool {
 pub spec fn CompactBucket.is_removal_from(self, was: CompactBucket, gone: Slot) -> Bool {
   opaque
 
+  claim if result { @has_room() }
+
   was.is_used(gone) and @flags() == was.flags() & ~(u32(1) << gone) and @differs_only_in_flags(was)
 }

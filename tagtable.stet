@@ -264,6 +264,7 @@ pub fn TagTable.replace(edit self, lost: Tag, spare: Tag) -> Runner
     // The stash is still full, so the lost tag came from a bucket.
     entry = Entry { tag: lost, runner: removal.runner }
     prove @buckets.is_removal_from(was.buckets, removal.place, entry)
+    proof buckets.homes_were_full(@buckets, was.buckets, removal.place, entry, spare)
     @buckets.put_back(removal.place, entry)
     prove identical(@buckets, was.buckets)
     @size += 1
