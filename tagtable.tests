@@ -712,3 +712,30 @@ test "a crowded table replaces a tag just when a removal and an insertion would 
   expect 0 < worn.count(tag => model.has(tag)) < worn.size
   expect_same(tags, model)
 }
+
+test "a spare that finds no room in a marathon's table changes nothing, and another may fit" {
+  var tags = TagTable.from_start_list(numbered_rows(54_804), 50_000)
+  before = tags.save()
+  expect tags.replace(1, 1_000_022) fails Full { tag: 1_000_022 }
+  expect tags.get(1) == 101 and tags.save() == before
+  expect tags.replace(1, 1_000_023) == 101 and tags.size == 54_804
+}
+
+// With seed 0, their hashes are 0 to 15.
+const chosen_tags: [Tag; 16] = [
+  0x799a_8304_01ee_e810, 0x9f3d_d7ce_16c5_afb3, 0x93aa_156a_ff20_90a8, 0xb59f_2768_310d_862d,
+  0x12a0_e678_7c72_1960, 0x8bd0_d5f9_d732_f49e, 0x0c13_ff90_7064_f4a0, 0xa704_f022_1d4d_382a,
+  0xafee_49fc_fad7_0af0, 0xed27_54cd_9dce_c4df, 0x21b6_5516_0154_485f, 0xc3ba_28a0_a06b_5b84,
+  0x2ddc_1834_a693_9dbf, 0xf1cd_e4fe_7181_ec58, 0xc4a6_6548_38a9_4864, 0x989e_985a_765c_8a75,
+]
+
+test "sixteen tags chosen for the default seed block a nearly empty table, until it's rebuilt" {
+  var tags = TagTable(50_000)
+  for at, tag in chosen_tags[..15] { tags.insert(tag, u32(at + 1)) }
+  expect tags.insert(chosen_tags[15], 16) fails Full { tag } and tag == chosen_tags[15]
+  expect tags.size == 15
+
+  tags = tags.rebuilt(50_000, seed: 1)
+  tags.insert(chosen_tags[15], 16)
+  for at, tag in chosen_tags { expect tags.get(tag) == u32(at + 1) }
+}
