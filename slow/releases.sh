@@ -43,9 +43,14 @@ echo 1 2 5 | out/every_call > said.txt
 printf '%s\n' "spare tag 0000000000000002 is in use by runner 2" "6 tags in 10 slots" \
   "3 backed up, 2 strays" | expect said.txt
 
-# The caller still has to show that the capacity is in range.
-sed '/if capacity < 0/d; s/, max_capacity//' any_capacity.stet > unchecked.stet
-if stet release unchecked.stet -o out/unchecked > said.txt 2>&1; then exit 1; fi
-grep -q 'unchecked.stet.*error: unproved: .*capacity <= 1 << 48' said.txt
+# The program on standard input isn't released, for want of this condition.
+expect_refusal() {
+  cat > unchecked.stet
+  if stet release unchecked.stet -o out/unchecked > said.txt 2>&1; then exit 1; fi
+  grep -q "^unchecked.stet.*error: .*$1" said.txt
+}
+
+sed '/if capacity < 0/d; s/, max_capacity//' any_capacity.stet | expect_refusal 'capacity <= 1 << 48'
+sed 's/filled(pack.size/filled(3/' every_call.stet | expect_refusal 'get_pack'
 
 echo "All were released, and gave the right answers."
