@@ -19,6 +19,8 @@
 13. After a replacement, the spare gives the runner that the lost tag gave, and the lost tag gives none.
 14. A replacement never changes what any other tag gives, and never takes a spare from a runner who has it.
 15. A replacement leaves just the table that removing the lost tag and then inserting the spare would. One that's refused leaves the table exactly as it was.
+16. No call panics, whatever the tags, the bytes or the earlier calls, if a capacity is at most 2^48 and a pack has just as many places for runners as it has tags.
+17. A program that says `must not panic`, and shows those two conditions, can use every call and be released. It gets no warning about this package.
 
 ## Other rules
 - A table has ten slots for each nine tags of its capacity, rounded up, and at least ten. So a capacity of 0 still takes a few tags. A large table may have up to ten slots more than `slot_count` says, since its buckets come in pairs of twelve slots.

@@ -47,6 +47,14 @@ This prints `check bib 102`, `runner 101`, `a stray` and `runner 102`.
 
 A large table first refuses a tag at about 99% full. A refusal below `capacity` is possible but rare: in twenty million trial fills at ten sizes it happened five times, all in tables for fewer than 70 tags. After one, call `rebuilt` with another seed or a larger capacity. The hash isn't cryptographic, so someone who chooses the tags could cause refusals, but not wrong answers or longer lookups.
 
+## If your program forbids panics
+
+A program that says `must not panic` can make every call, and be released. It has to show two things, by testing them first if they depend on its input:
+- A capacity is from 0 to `max_capacity`, which is 2^48.
+- `get_pack` has just as many places for runners as it has tags.
+
+checks/no_panic/ has some such programs. The first release takes a minute or two, since it proves again the claims that rule out this package's panics. Later ones reuse most of that work.
+
 ## Replacing a lost tag
 
 `replace` leaves just the table that `remove(lost)` and then `insert(spare, runner)` would, so it saves to the same bytes, and a box that makes those two calls stays in step. The runner's other tags stay. The lost tag is then a stray, and may be handed out again.
@@ -181,17 +189,18 @@ Start lists, listings and saves:
 - A save that's cut short, lengthened or changed in any one byte is refused. Whenever `load` fails, it's with the first `LoadError` that applies.
 
 Crashes and memory:
-- No call panics, if a pack's two slices have the same size and a capacity is at most 2^48. Those two conditions are checked at run time. Running out of memory isn't covered.
+- No call panics, whatever the tags, the bytes or the earlier calls, if a pack's two slices have the same size and a capacity is at most 2^48. Those two conditions are checked at run time, unless the caller proves them. Running out of memory isn't covered.
 - `get`, `get_pack`, `insert`, `remove` and `replace` never allocate in a native build.
 - Those five always end, and so do `rebuilt`, `from_start_list`, `list`, `save` and `load`.
 
-The main claims are in tagtable.stet, proofs/tagtable.stet and proofs/loading.stet. `stet prove --list-claims` lists them, along with those on the hash and the marks that they rest on. A build keeps some tests of indexes and counts, though they're proved never to fail. A program that imports the package proves about two dozen of its claims again, the first time that it runs `stet prove`.
+The main claims are in tagtable.stet, proofs/tagtable.stet and proofs/loading.stet. `stet prove --list-claims` lists them, along with those on the hash and the marks that they rest on. A build keeps some tests of indexes and counts, though they're proved never to fail.
 
 Only tested:
 - That there's room for more than fifteen tags. The proofs show that any chain of moves that's found is safe, but not that the search finds one. Tests compare the search with a plain one, and cover a stashed tag going home, and filling tables to nine-tenths with many patterns of serial numbers (test/large.sh).
 - That the same seed and calls give the same table and the same saved bytes, and that a start list gives the very table, or the very `Full`, that inserting its rows would.
 - That a box with a loaded table stays in step with the original: it saves to the same bytes, and refuses just the same tags, as both get later changes and replacements (test/large.sh).
 - That `load` refuses bytes that have a right checksum but list a tag twice, put one outside its homes or have the wrong masks, as another program might write them. The proofs show that whatever loads is a sound table, but not that it has every tag in such bytes.
+- That a separate program which says `must not panic` is released, whichever calls it makes (slow/releases.sh, which takes a few minutes and is run by hand), and that it gets no warning about this package, with that line or without it (test/importer.sh).
 - That a save takes at most 13 bytes a tag, plus one for every four slots, plus 100, and that a few bytes which claim a huge table are refused before its memory is taken.
 - That the layout is as this page says (test/layout.py), and that version 1's saves still load. tagtable.tests keeps a sample of each kind of table.
 - That a bucket takes 64 bytes, and starts on a cache line. test/alignment.py looks at 1,530 tables in a running program, including copied, rebuilt and loaded ones. It needs Python, and only runs on Linux.
