@@ -1,7 +1,7 @@
 # Notes
 
 ## Open questions
-- What should a replacement do if the spare finds no room, even with the lost tag out? The ticket names only two refusals. For now it fails with `Full` and changes nothing, as an insertion does (rule 4), so the runner keeps the lost tag and the desk can try another spare. A removal and then an insertion would leave that runner with neither tag. So a box that still makes those two calls must be sent only the replacements that succeeded.
+None.
 
 ## Rules that must always hold
 1. A tag that was added, and not removed, gives the runner it was last given, however often it has been moved.
@@ -21,6 +21,7 @@
 15. A replacement leaves just the table that removing the lost tag and then inserting the spare would. One that's refused leaves the table exactly as it was.
 16. No call panics, whatever the tags, the bytes or the earlier calls, if a capacity is at most 2^48 and a pack has just as many places for runners as it has tags.
 17. A program that says `must not panic`, and shows those two conditions, can use every call and be released. It gets no warning about this package.
+18. A spare that finds no room fails with `Full` and changes nothing. A box that makes two calls in place of `replace` is sent only the replacements that succeeded.
 
 ## Other rules
 - A table has ten slots for each nine tags of its capacity, rounded up, and at least ten. So a capacity of 0 still takes a few tags. A large table may have up to ten slots more than `slot_count` says, since its buckets come in pairs of twelve slots.

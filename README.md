@@ -45,7 +45,15 @@ This prints `check bib 102`, `runner 101`, `a stray` and `runner 102`.
 | `TagTable.load(bytes)` | Returns the table that was saved, or fails with a `LoadError`. |
 | `size`, `slot_count()` | How many tags it holds, and how many slots it has for them. |
 
-A large table first refuses a tag at about 99% full. A refusal below `capacity` is possible but rare: in twenty million trial fills at ten sizes it happened five times, all in tables for fewer than 70 tags. After one, call `rebuilt` with another seed or a larger capacity. The hash isn't cryptographic, so someone who chooses the tags could cause refusals, but not wrong answers or longer lookups.
+A large table first refuses a tag at about 99% full. A refusal below `capacity` is possible but rare: in twenty million trial fills at ten sizes it happened five times, all in tables for fewer than 70 tags. After one, call `rebuilt` with another seed or a larger capacity.
+
+## If entrants supply their own tags
+
+Someone who knows the seed, as anyone may know the default one, can choose tags that even a nearly empty table refuses. Sixteen are enough in a table for 50,000. They can't cause a wrong answer or a longer lookup.
+
+**Where entrants supply their own tags, draw the seed at random and keep it from them, along with any save, which holds it.** For example, write `TagTable(50_000, seed: Random.bytes(8).load_le64(0))`, and do the same for `from_start_list` and `rebuilt`.
+
+That makes such refusals unlikely, but it's no guarantee, since the hash isn't cryptographic.
 
 ## If your program forbids panics
 
