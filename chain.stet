@@ -84,6 +84,7 @@ inline fn search<B: Searchable>(buckets: B, homes: (Size, Size), edit tree: [Siz
   (slots, node_count) = (buckets.slots_per_bucket(), tree.size)
   (tree[0], tree[1]) = homes
   for node in 0..node_count {
+    // The children of the earlier nodes are all full.
     invariant has_searched(buckets, homes, tree, root_count + node * slots)
 
     // Asking for all the children before reading any lets their cache misses overlap.
@@ -99,7 +100,7 @@ inline fn search<B: Searchable>(buckets: B, homes: (Size, Size), edit tree: [Siz
       invariant has_searched(buckets, homes, tree, root_count + node * slots + slot)
 
       (child, to) = (root_count + node * slots + slot, children[slot])
-      proof child_is_a_destination(buckets, homes, node, slot)
+      proof child_is_a_destination(buckets, homes, node, slot)  // So that node stands for `to`.
       if buckets.has_room(to) { return trace_back(buckets, tree, child, to) }
       if child < node_count { tree[child] = to }
     }
@@ -125,7 +126,6 @@ inline fn trace_back<B: Searchable>(buckets: B, tree: [Size], leaf: Size, end: S
   var node = leaf
   while node >= root_count {
     invariant 0 <= node <= leaf and node < nodes_within(max_moves - chain.size, slots)
-    invariant chain.end == end
     invariant if is_found { chain.is_sound(buckets) }
     invariant if is_found { chain.bucket(chain.size) == bucket_at(buckets, homes, node) }
 

@@ -238,6 +238,7 @@ pub fn WideBuckets.put_by_chain(edit self, entry: Entry, homes: (Size, Size)) ->
   found = chain.find(self, homes) else return false
   var carried = entry
   for step, place in reverse found.moves[..found.size] {
+    // A move swaps one entry for another.
     invariant @placement == was.placement and @entry_count() == was.entry_count()
 
     // The rest of the chain is as the search saw it.
