@@ -3,13 +3,14 @@
 # few minutes, since a release proves again the claims that rule out the package's panics.
 set -e
 
-test/importer.sh
+programs="one_tag desk any_bytes any_capacity every_call"
+test/importer.sh $programs
 cd tmp/importer
 
 # Standard input is what the file should hold.
 expect() { diff - "$1"; }
 
-for name in one_tag example1 example2 desk any_bytes any_capacity every_call; do
+for name in example1 example2 $programs; do
   stet release $name.stet -o out/$name
 done
 

@@ -1,6 +1,7 @@
 #!/bin/sh
 # Makes a separate project that imports the package, with README.md's examples and the programs in
-# checks/no_panic/. None may be warned about the package, whether or not it forbids panics.
+# checks/no_panic/. The examples, and any other programs that are named, mustn't be warned about the
+# package, whether or not they forbid panics.
 set -e
 
 # An importer's release can't rule out a panic by any claim that rests on a `proved require`.
@@ -29,9 +30,8 @@ awk -v project=$project '
 
 cd $project
 stet add ../.. race/tagtable
-test -f example2.stet
-for program in *.stet; do
-  if [ "$program" = package.stet ]; then continue; fi
+for name in example1 example2 "$@"; do
+  program=$name.stet
   sed '/^must not panic$/d' "$program" > "lax_$program"
   for file in "$program" "lax_$program"; do
     stet check -v "$file" > check.txt 2>&1 || { cat check.txt; exit 1; }
