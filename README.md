@@ -61,7 +61,7 @@ A program that says `must not panic` can make every call, and be released. It ha
 - A capacity is from 0 to `max_capacity`, which is 2^48.
 - `get_pack` has just as many places for runners as it has tags.
 
-checks/no_panic/ has some such programs. The first release takes a minute or two, since it proves again the claims that rule out this package's panics. Later ones reuse most of that work.
+checks/no_panic/ has some such programs. The first `stet add` of this package on a machine takes a minute or two, since it proves again the claims that rule out the package's panics. So may the first release of such a program.
 
 ## Replacing a lost tag
 
@@ -208,7 +208,7 @@ Only tested:
 - That the same seed and calls give the same table and the same saved bytes, and that a start list gives the very table, or the very `Full`, that inserting its rows would.
 - That a box with a loaded table stays in step with the original: it saves to the same bytes, and refuses just the same tags, as both get later changes and replacements (test/large.sh).
 - That `load` refuses bytes that have a right checksum but list a tag twice, put one outside its homes or have the wrong masks, as another program might write them. The proofs show that whatever loads is a sound table, but not that it has every tag in such bytes.
-- That a separate program which says `must not panic` is released, whichever calls it makes (slow/releases.sh, which takes a few minutes and is run by hand), and that it gets no warning about this package, with that line or without it (test/importer.sh).
+- That a separate program which says `must not panic` is released, whichever calls it makes, and that it gets no warning about this package, with that line or without it. slow/releases.sh tries seven programs. It takes a few minutes, so it's run by hand.
 - That a save takes at most 13 bytes a tag, plus one for every four slots, plus 100, and that a few bytes which claim a huge table are refused before its memory is taken.
 - That the layout is as this page says (test/layout.py), and that version 1's saves still load. tagtable.tests keeps a sample of each kind of table.
 - That a bucket takes 64 bytes, and starts on a cache line. test/alignment.py looks at 1,530 tables in a running program, including copied, rebuilt and loaded ones. It needs Python, and only runs on Linux.

@@ -1,16 +1,42 @@
 #!/bin/sh
-# Releases programs that say `must not panic`, from a separate project, and runs them. It takes a
-# few minutes, since a release proves again the claims that rule out the package's panics.
+# Releases README.md's examples and the programs in checks/no_panic/, under `must not panic` in a
+# separate project, and runs them. It takes a few minutes, since an importer proves again the claims
+# that rule out the package's panics.
 set -e
 
-programs="one_tag desk any_bytes any_capacity every_call"
-test/importer.sh $programs
-cd tmp/importer
+programs="example1 example2 one_tag desk any_bytes any_capacity every_call"
+project=tmp/importer
+rm -rf $project
+mkdir -p $project
+cp package.stet $project
+for program in checks/no_panic/*.stet; do
+  sed 's|^import tagtable|import race/tagtable|' "$program" > "$project/${program##*/}"
+done
+
+awk -v project=$project '
+  /^```stet/ { file = project "/example" ++count ".stet"; print "must not panic\n" > file; next }
+  /^```/ { file = "" }
+  file { print > file }' README.md
+
+cd $project
+stet add ../.. race/tagtable
+
+# None is warned about the package, with the line or without it.
+for name in $programs; do
+  program=$name.stet
+  sed '/^must not panic$/d' "$program" > "lax_$program"
+  for file in "$program" "lax_$program"; do
+    stet check -v "$file" > check.txt 2>&1 || { cat check.txt; exit 1; }
+    if grep 'warning:.*tagtable\|tagtable.*warning:' check.txt; then exit 1; fi
+  done
+
+  rm "lax_$program"
+done
 
 # Standard input is what the file should hold.
 expect() { diff - "$1"; }
 
-for name in example1 example2 $programs; do
+for name in $programs; do
   stet release $name.stet -o out/$name
 done
 
