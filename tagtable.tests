@@ -739,3 +739,74 @@ test "sixteen tags chosen for the default seed block a nearly empty table, until
   tags.insert(chosen_tags[15], 16)
   for at, tag in chosen_tags { expect tags.get(tag) == u32(at + 1) }
 }
+
+fn checksum_of(save: [u8]) -> u32 { save.load_le32(save.size - 4) }
+
+fn expect_save(tags: TagTable, size: Size, checksum: u32) {
+  save = tags.save()
+  expect save.size == size and checksum_of(save) == checksum
+}
+
+fn TagTable.stashed_tags(self) -> List<Tag> { @stash.tags[..@stash.size] }
+
+test "an empty start list gives the smallest table, which can be saved and loaded" {
+  tags = TagTable.from_start_list([], 0)
+  expect tags.size == 0 and tags.slot_count() == 10 and tags.list().is_empty()
+  expect_save(tags, 43, 0x512c_ffaa)
+  expect TagTable.load(tags.save()) == tags
+}
+
+test "a start list's row may repeat a stashed tag, but not give it to another runner" {
+  rows = numbered_rows(15) + rows_of([(15, 115)])
+  tags = TagTable.from_start_list(rows, 0)
+  expect tags.size == 15 and tags.stashed_tags().has(15)
+  expect TagTable.from_start_list(rows + rows_of([(15, 999)]), 0) fails Conflict {
+    tag: 15,
+    first_row: 14,
+    row: 16,
+  }
+}
+
+test "a save has the tags in the order of their slots, with the stash last" {
+  var tags = full_table()
+  expect tags.remove(11) == 111 and tags.remove(1) == 101
+  tags.insert(16, 116)
+  tags.insert(17, 117)
+  expect Snapshot.decode(tags.save()).entries.map(entry => entry.tag)
+    == [9, 3, 5, 7, 16, 2, 4, 6, 8, 10, 15, 12, 13, 14, 17]
+  expect tags.insert(18, 118) fails Full { tag: 18 }
+}
+
+test "a rebuild takes the tags in the order of their slots, and leaves the original alone" {
+  tags = TagTable.from_start_list(numbered_rows(33), 27, seed: 2027)
+  before = tags.save()
+  expect tags.rebuilt(0, seed: 0) fails Full { tag: 3 }
+  expect tags.save() == before
+  expect_save(tags.rebuilt(45, seed: 1), 447, 0x104c_994b)
+}
+
+test "a marathon's table saves to known bytes, as it's rebuilt large and then small again" {
+  small = TagTable.from_start_list(numbered_rows(50_000), 50_000)
+  expect_save(small, 611_153, 0x7030_9ffe)
+  large = small.rebuilt(large_capacity, seed: 5)
+  expect_save(large, 731_115, 0xc719_ceb8)
+  expect_save(large.rebuilt(50_000, seed: 7), 611_153, 0x4b0a_2bd7)
+}
+
+test "a large table's start list fails at the first row that finds no room" {
+  expect TagTable.from_start_list(numbered_rows(779_543), large_capacity) fails Full {
+    tag: 779_543,
+  }
+}
+
+test "a large table with no room left saves, finds and replaces its stashed tags" {
+  var tags = TagTable.from_start_list(numbered_rows(779_542), large_capacity)
+  expect_save(tags, 9_485_619, 0x3d3f_575d)
+  expect tags.stashed_tags() == [778_921, 779_302, 779_387, 779_397, 779_452]
+
+  var runners: [Runner?; 5] = [999; 5]
+  tags.get_pack([778_921, 779_452, 779_543, 0, 1], edit runners)
+  expect runners == [779_021, 779_552, none, none, 101]
+  expect tags.replace(778_921, 779_543) == 779_021
+  expect checksum_of(tags.save()) == 0x51c8_321c
+}
