@@ -7,7 +7,7 @@ pub module
 
 must not panic
 
-part proofs/tagtable, proofs/loading
+part stash, places, saving, proofs/tagtable, proofs/start_list, proofs/loading
 
 import ./bucket { Bucket, Entry, Removal }
 import ./buckets { Buckets }
@@ -27,7 +27,7 @@ pub const max_capacity = 1 << 48
 // Two buckets and the stash hold this many tags, however unlucky their hashes are.
 const sure_to_fit = 15
 
-// The stash takes the tags that don't fit in their own buckets. It's nearly always empty.
+// Each tag is in one of its two buckets, or else in the stash.
 pub type TagTable {
   buckets: Buckets,
   stash: Bucket,
@@ -333,220 +333,7 @@ pub fn TagTable.load(bytes: [u8]) -> TagTable fails LoadError {
   TagTable.from_snapshot(Snapshot.decode(bytes)) else fail :damaged
 }
 
-fn TagTable.to_snapshot(self) -> Snapshot {
-  claim @has_snapshot(result)
-
-  masks = List.filled_by(@buckets.count() + 1, at => @mask_at(at))
-  Snapshot { slots: @slots, seed: @seed, entries: @entries(), masks }
-}
-
-fn TagTable.mask_at(self, at: Size) -> u8 {
-  require at <= @buckets.count()
-  claim @has_mask(at, result)
-
-  var mask: u8 = 0
-  for slot in 0..max_slots { mask |= u8(@entry_at(at, slot) is not none) << slot }
-  mask
-}
-
-// Returns none if no table has this snapshot.
-fn TagTable.from_snapshot(saved: Snapshot) -> TagTable? {
-  claim every original: TagTable {
-    if original.has_snapshot(saved) { result is some(tags) and tags.is_replica_of(original) }
-  }
-
-  var tags = TagTable.with_slots(saved.slots, saved.seed)
-  prove every original: TagTable { tags.is_on_course(saved, original, 0, 0) } by {
-    loading_starts(tags, saved, original)
-  }
-
-  for at, mask in saved.masks {
-    invariant tags.slots == saved.slots
-
-    // So far, it's a copy of any table that has this snapshot.
-    invariant every original: TagTable { tags.is_on_course(saved, original, at, 0) }
-
-    if mask >> max_slots != 0 { return none }
-    for slot in 0..max_slots {
-      invariant every original: TagTable { tags.is_on_course(saved, original, at, slot) }
-
-      prove every original: TagTable { tags.is_ready_for(saved, original, at, slot) } by {
-        next_entry_fits(tags, saved, original, at, slot)
-      }
-
-      spec was = tags
-      if (mask >> slot) & 1 == 1 {
-        entry = try saved.entries.get(tags.size)
-        if not tags.put_at(at, slot, entry) { return none }
-      }
-
-      prove every original: TagTable { tags.is_on_course(saved, original, at, slot + 1) } by {
-        slot_is_loaded(was, tags, saved, original, at, slot)
-      }
-    }
-
-    prove every original: TagTable { tags.is_on_course(saved, original, at + 1, 0) } by {
-      bucket_is_loaded(tags, saved, original, at)
-    }
-  }
-
-  prove every original: TagTable {
-    if original.has_snapshot(saved) { tags.is_replica_of(original) }
-  } by {
-    loading_ends(tags, saved, original)
-  }
-
-  if tags.size == saved.entries.size { tags } else { none }
-}
-
-// Adds a tag in just this slot. Returns false if it's already present, or can't be stored there.
-fn TagTable.put_at(edit self, at: Size, slot: Size, entry: Entry) -> Bool {
-  require at <= @buckets.count(), slot < max_slots
-  claim result == (old self).can_put_at(at, slot, entry.tag)
-  claim if result { @is_addition_to(old self, Place { bucket: at, slot }, entry) }
-
-  if @get(entry.tag) is not none { return false }
-  is_put = if at < @buckets.count() {
-    @buckets.put_at(at, slot, entry)
-  } else {
-    @stash.push_at(slot, entry)
-  }
-
-  if is_put { @size += 1 }
-  is_put
-}
-
-// The entries in the order of their slots.
-fn TagTable.entries(self) -> List<Entry> {
-  claim @has_in_order(result)
-
-  var entries = List<Entry>()
-  entries.reserve(@size)
-  for at in 0..@buckets.count() + 1 {
-    invariant @is_listed_up_to(entries, at, 0)
-
-    for slot in 0..max_slots {
-      invariant @is_listed_up_to(entries, at, slot)
-
-      prove every tag: Tag { @is_stored_if_known(tag) } by { known_tag_is_stored(self, tag) }
-      if @entry_at(at, slot) is some(entry) { entries.push(entry) }
-    }
-
-    proof buckets.counts_carry_over(@buckets, at)
-  }
-
-  prove every tag: Tag { @is_stored_if_known(tag) }
-  entries
-}
-
-// What's stored in one slot of a bucket. The stash counts as the bucket after the last.
-inline fn TagTable.entry_at(self, at: Size, slot: Size) -> Entry? {
-  require at <= @buckets.count(), slot < max_slots
-  claim @entries_before(at, slot + 1) == @entries_before(at, slot) + Int(result is not none)
-  claim if result is some(entry) {
-    @place_of(entry.tag) == (at, slot) and @get(entry.tag) == entry.runner
-  }
-
-  if at < @buckets.count() { return @buckets.entry_at(at, slot) }
-  proof buckets.counts_carry_over(@buckets, at)
-  if slot < @stash.size { @stash.entry(slot) } else { none }
-}
-
-inline fn TagTable.take_out(edit self, tag: Tag) -> Removal? {
-  removal = if @stashed(tag) is some(slot) {
-    Removal { runner: @stash.remove(slot).runner, place: Place { bucket: @buckets.count(), slot } }
-  } else {
-    try @buckets.remove(tag)
-  }
-
-  @size -= 1
-  removal
-}
-
-inline fn TagTable.stashed(self, tag: Tag) -> bucket.Slot? {
-  if @stash.size == 0 { none } else { @stash.find(tag) }
-}
-
-// Returns false, with nothing changed, if the stash is full and none of its tags can leave.
-fn add_to_stash(edit stash: Bucket, edit buckets: Buckets, entry: Entry) -> Bool {
-  spec is_new = (old buckets).is_valid()
-    and is_stash_for(old stash, old buckets)
-    and runner_in(old stash, old buckets, entry.tag) is none
-
-  claim never panics
-  claim if is_new { buckets.is_valid() and is_stash_for(stash, buckets) }
-  claim buckets.usable_slots() == (old buckets).usable_slots()
-  claim buckets.shape() == (old buckets).shape()
-  claim if is_new {
-    buckets.entry_count() + stash.size == (old buckets).entry_count() + old stash.size + Int(result)
-  }
-
-  claim if result and is_new {
-    every tag: Tag {
-      runner_in(stash, buckets, tag)
-        == if tag == entry.tag {
-          some(entry.runner)
-        } else {
-          runner_in(old stash, old buckets, tag)
-        }
-    }
-  }
-
-  claim if not result {
-    identical(stash, old stash) and identical(buckets, old buckets) and not stash.has_room()
-  }
-
-  if stash.has_room() {
-    stash.push(entry)
-    return true
-  }
-
-  // Removals may have made room for a tag since it was stashed. If it stayed for good, a table
-  // whose tags come and go would in time have no stash to fall back on.
-  for slot in 0..bucket.slot_count {
-    invariant identical(stash, old stash) and identical(buckets, old buckets)
-
-    prove if is_new { stash.runner_of(stash.tags[slot]) == stash.runners[slot] }
-    if buckets.put(stash.entry(slot)) is not :no_room {
-      stash.set(slot, entry)
-      return true
-    }
-  }
-
-  false
-}
-
 // A plain search of the stash and the tag's two buckets, slot by slot.
 spec fn runner_in(stash: Bucket, buckets: Buckets, tag: Tag) -> Runner? {
   stash.runner_of(tag) else buckets.runner_of(tag)
-}
-
-// Each row's tag gives that row's runner, and no other tag gives any.
-spec fn TagTable.holds_just(self, rows: [Row]) -> Bool {
-  (every row in rows { runner_in(@stash, @buckets, row.tag) == row.runner }) and every tag: Tag {
-    runner_in(@stash, @buckets, tag) is none or any row in rows { row.tag == tag }
-  }
-}
-
-spec fn rows_agree(rows: [Row]) -> Bool {
-  every one in rows {
-    every other in rows { one.tag != other.tag or one.runner == other.runner }
-  }
-}
-
-spec fn is_first_row_of(rows: [Row], tag: Tag, at: Int) -> Bool {
-  0 <= at < rows.size and rows[at].tag == tag and every earlier in rows[..at] { earlier.tag != tag }
-}
-
-spec fn Conflict.is_first_in(self, rows: [Row]) -> Bool {
-  @first_row < @row < rows.size
-    and is_first_row_of(rows, @tag, @first_row)
-    and rows[@row].tag == @tag
-    and rows[@row].runner != rows[@first_row].runner
-    and rows_agree(rows[..@row])
-}
-
-// A tag that's in the stash is there just once, and isn't in the buckets.
-spec fn is_stash_for(stash: Bucket, buckets: Buckets) -> Bool {
-  stash.has_no_repeats() and every tag: Tag { stash.lacks(tag) or buckets.runner_of(tag) is none }
 }
