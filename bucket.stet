@@ -1,18 +1,10 @@
 // A bucket holds up to five tags and their runners, in one cache line.
 
-import ./chain { Place }
+import ./types { Entry }
 
 pub const slot_count = 5
 
 pub type Slot = Int where 0 <= it < slot_count
-
-pub data Entry { tag: u64, runner: u32 }
-
-// What came of storing an entry. If there was no room, nothing has changed.
-pub type Outcome = added | replaced | no_room
-
-// The runner of a tag that was taken out, and where that tag was.
-pub data Removal { runner: u32, place: Place }
 
 // What an unused slot holds. It's an ordinary tag too, so only `size` says which slots are used.
 pub const unused_tag: u64 = 0

@@ -1,11 +1,11 @@
 // A table's buckets are of one of two kinds, which its size decides.
 
-import ./bucket { Entry, Outcome, Removal }
-import ./chain { Place, max_slots }
+import ./bucket
 import ./compact { CompactBuckets }
 import ./compact_bucket { used_slots_add_up }
 import ./placement { Placement }
 import ./scrambler { Scrambler }
+import ./types { Entry, Outcome, Place, Removal, max_slots }
 import ./wide { WideBuckets }
 
 pub type Buckets = wide(WideBuckets) | compact(CompactBuckets)

@@ -5,20 +5,14 @@
 
 part proofs/chain
 
+import ./types { Place, SlotCount, max_slots }
+
 const max_moves = 4
 
 // The search is over a tree of full buckets. Its two roots are the new tag's homes, and a node's
 // children are the other homes of its entries. This counts its first `max_moves` levels.
 const root_count = 2
 const max_nodes = 2 + 12 + 72 + 432
-
-// No bucket of either kind has more slots than this.
-pub const max_slots = 6
-
-pub type SlotCount = Int where 1 <= it <= max_slots
-
-// Where an entry is, in a list of buckets.
-pub data Place { bucket: Size, slot: Size }
 
 // What the search has to know about a list of buckets.
 pub trait Searchable {

@@ -1,6 +1,7 @@
 import random
-import ./bucket { Bucket, Entry, slot_count }
+import ./bucket { Bucket, slot_count }
 import ./compact { CompactBuckets, min_slots, tag_between }
+import ./types { Entry }
 import ./wide { WideBuckets }
 
 // Fills some buckets so that the only way out of 0 and 8 is along `path`, which starts at one of

@@ -6,10 +6,10 @@
 
 part proofs/compact
 
-import ./bucket { Entry, Outcome, Removal }
-import ./chain { Place, Searchable, SlotCount }
+import ./chain { Searchable }
 import ./compact_bucket { CompactBucket, Key, slot_count, slot_is_changed }
 import ./scrambler { Scrambler }
+import ./types { Entry, Outcome, Place, Removal, SlotCount }
 
 // The hashes that share a first home are consecutive. With this many buckets there are at most 2^47
 // of them, so they differ in the low 47 bits, which a key holds.

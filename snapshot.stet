@@ -7,8 +7,8 @@
 part proofs/snapshot
 
 import crc
-import ./bucket { Entry }
 import ./buckets
+import ./types { Entry }
 
 // The entries are in the order of their slots. Each bucket has a mask with a bit for each slot
 // that's used, and the stash's mask comes last.

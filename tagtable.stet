@@ -9,11 +9,11 @@ must not panic
 
 part stash, places, saving, proofs/tagtable, proofs/start_list, proofs/loading
 
-import ./bucket { Bucket, Entry, Removal }
+import ./bucket { Bucket }
 import ./buckets { Buckets }
-import ./chain { Place, max_slots }
 import ./compact_bucket { CompactBucket }
 import ./snapshot { Snapshot }
+import ./types { Entry, Place, Removal, max_slots }
 
 pub type Tag = u64
 pub type Runner = u32

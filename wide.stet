@@ -3,9 +3,10 @@
 
 part proofs/wide
 
-import ./bucket { Bucket, Entry, Outcome, Removal, runner_in_either, slot_count, unused_tag }
-import ./chain { Place, Searchable, SlotCount }
+import ./bucket { Bucket, runner_in_either, slot_count, unused_tag }
+import ./chain { Searchable }
 import ./placement { Placement, max_half }
+import ./types { Entry, Outcome, Place, Removal, SlotCount }
 
 // `get_pack` finds the homes of this many tags before it reads any of them, a row at a time.
 const group_size = 128

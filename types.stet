@@ -1,0 +1,17 @@
+// The types that the table, its buckets and the search all use.
+
+pub data Entry { tag: u64, runner: u32 }
+
+// Where an entry is: the number of its bucket, and its slot there.
+pub data Place { bucket: Size, slot: Size }
+
+// What came of storing an entry. If there was no room, nothing has changed.
+pub type Outcome = added | replaced | no_room
+
+// The runner of a tag that was taken out, and where that tag was.
+pub data Removal { runner: u32, place: Place }
+
+// No bucket of either kind has more slots than this.
+pub const max_slots = 6
+
+pub type SlotCount = Int where 1 <= it <= max_slots
