@@ -2,9 +2,9 @@
 
 import ./types { Entry }
 
-pub const slot_count = 5
+pub const slots_per_bucket = 5
 
-pub type Slot = Int where 0 <= it < slot_count
+pub type Slot = Int where 0 <= it < slots_per_bucket
 
 // What an unused slot holds. It's an ordinary tag too, so only `size` says which slots are used.
 pub const unused_tag: u64 = 0
@@ -12,27 +12,27 @@ pub const unused_tag: u64 = 0
 // The fields add up to 40 + 20 + 4 = 64 bytes, with no padding. The entries are in the first `size`
 // slots.
 pub type Bucket {
-  pub readonly tags: [u64; slot_count] = [unused_tag; slot_count],
-  pub readonly runners: [u32; slot_count] = [0; slot_count],
+  pub readonly tags: [u64; slots_per_bucket] = [unused_tag; slots_per_bucket],
+  pub readonly runners: [u32; slots_per_bucket] = [0; slots_per_bucket],
   pub readonly size: u32 = 0,
-} where size <= slot_count
+} where size <= slots_per_bucket
   // No tag lingers in an unused slot, where `runner_in_either` would find it.
-  claim every slot in @size..slot_count { @tags[slot] == unused_tag }
+  claim every slot in @size..slots_per_bucket { @tags[slot] == unused_tag }
 
 pub fn Bucket.new() -> Bucket { Bucket {} }
 
-pub inline fn Bucket.has_room(self) -> Bool { @size < slot_count }
+pub inline fn Bucket.has_room(self) -> Bool { @size < slots_per_bucket }
 
 // Returns a mask with a bit for each slot that holds the tag. It compares all five slots without a
 // branch, since a processor can't predict which one will match.
 pub inline fn Bucket.matches(self, tag: u64) -> u32 {
-  claim result < 1 << slot_count
-  claim every slot in 0..slot_count {
+  claim result < 1 << slots_per_bucket
+  claim every slot in 0..slots_per_bucket {
     ((result >> slot) & 1 == 1) == (slot < @size and @tags[slot] == tag)
   }
 
   var found: u32 = 0
-  for slot in 0..slot_count {
+  for slot in 0..slots_per_bucket {
     found |= if @tags[slot] == tag { u32(1) << slot } else { 0 }
   }
 
@@ -62,7 +62,7 @@ pub inline fn runner_in_either(first: Bucket, second: Bucket, tag: u64) -> u32? 
   }
 
   // One vector holds four of a bucket's tags. If none of those matches, only the last slot can.
-  last = slot_count - 1
+  last = slots_per_bucket - 1
   var found: u32 = 0
   for at in 0..last {
     found |= if (first.tags[at] == tag) | (second.tags[at] == tag) { u32(1) << at } else { 0 }
@@ -156,7 +156,7 @@ pub fn Bucket.put_back(edit self, slot: Slot, entry: Entry) {
 pub spec fn Bucket.runner_of(self, tag: u64) -> u32? {
   opaque
 
-  for slot in 0..slot_count {
+  for slot in 0..slots_per_bucket {
     if slot < @size and @tags[slot] == tag { return @runners[slot] }
   }
 
@@ -167,7 +167,7 @@ pub spec fn Bucket.lacks(self, tag: u64) -> Bool { @runner_of(tag) is none }
 
 // It's what's left once this slot's entry has gone, and the last has taken its place.
 pub spec fn Bucket.is_removal_from(self, was: Bucket, gone: Int) -> Bool {
-  0 <= gone <= @size and @size == was.size - 1 and every slot in 0..slot_count {
+  0 <= gone <= @size and @size == was.size - 1 and every slot in 0..slots_per_bucket {
     slot == @size or @entry(slot) == was.entry(if slot == gone { @size } else { slot })
   }
 }
@@ -175,7 +175,7 @@ pub spec fn Bucket.is_removal_from(self, was: Bucket, gone: Int) -> Bool {
 pub spec fn Bucket.has_no_repeats(self) -> Bool {
   opaque
 
-  every slot in 0..slot_count {
+  every slot in 0..slots_per_bucket {
     every earlier in 0..slot { slot >= @size or @tags[earlier] != @tags[slot] }
   }
 }

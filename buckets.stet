@@ -26,7 +26,12 @@ pub fn Buckets.new(slots: Size, seed: u64) -> Buckets {
 
 // How many buckets a table with this many slots has.
 pub fn count_for(slots: Size) -> Size {
-  per_bucket = if slots < compact.min_slots { bucket.slot_count } else { compact_bucket.slot_count }
+  per_bucket = if slots < compact.min_slots {
+    bucket.slots_per_bucket
+  } else {
+    compact_bucket.slots_per_bucket
+  }
+
   2 * slots.ceil_div(2 * per_bucket)
 }
 
@@ -90,7 +95,8 @@ fn Buckets.can_put_back(self, place: Place) -> Bool {
   match self {
     :wide(buckets) =>
       buckets.list.get(place.bucket) is some(one) and one.has_room() and place.slot <= one.size
-    :compact(buckets) => place.bucket < buckets.list.size and place.slot < compact_bucket.slot_count
+    :compact(buckets) =>
+      place.bucket < buckets.list.size and place.slot < compact_bucket.slots_per_bucket
   }
 }
 
@@ -139,8 +145,8 @@ pub spec fn Buckets.usable_slots(self) -> Int {
   opaque
 
   match self {
-    :wide(buckets) => buckets.placement.bucket_count() * bucket.slot_count
-    :compact(buckets) => buckets.list.size * compact_bucket.slot_count
+    :wide(buckets) => buckets.placement.bucket_count() * bucket.slots_per_bucket
+    :compact(buckets) => buckets.list.size * compact_bucket.slots_per_bucket
   }
 }
 

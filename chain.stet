@@ -5,7 +5,7 @@
 
 part proofs/chain
 
-import ./types { Place, SlotCount, max_slots }
+import ./types { Place, SlotsPerBucket, max_slots }
 
 const max_moves = 4
 
@@ -17,7 +17,7 @@ const max_nodes = 2 + 12 + 72 + 432
 // What the search has to know about a list of buckets.
 pub trait Searchable {
   bucket_count(self) -> Size
-  slots_per_bucket(self) -> SlotCount
+  slots_per_bucket(self) -> SlotsPerBucket
 
   has_room(self, at: Size) -> Bool
     require at < @bucket_count()
@@ -65,7 +65,7 @@ internal fn find<B: Searchable>(buckets: B, homes: (Size, Size)) -> Chain? {
 }
 
 // How many nodes are in the tree's first `max_moves` levels.
-fn tree_size(slots: SlotCount) -> Size { root_count * (1 + slots * (1 + slots * (1 + slots))) }
+fn tree_size(slots: SlotsPerBucket) -> Size { root_count * (1 + slots * (1 + slots * (1 + slots))) }
 
 // Searches as far as the tree has room for. It's stored level by level, as a heap is, so a node
 // needs no link to its parent.

@@ -1,5 +1,5 @@
 import random
-import ./bucket { Bucket, slot_count }
+import ./bucket { Bucket, slots_per_bucket }
 import ./compact { CompactBuckets, min_slots, tag_between }
 import ./types { Entry }
 import ./wide { WideBuckets }
@@ -7,11 +7,11 @@ import ./wide { WideBuckets }
 // Fills some buckets so that the only way out of 0 and 8 is along `path`, which starts at one of
 // them. The entry that has to move is in `slot`. The others lead back, so the search meets cycles.
 fn corridor(path: [Size], slot: Int) -> WideBuckets {
-  var buckets = WideBuckets(16 * slot_count, seed: 0), tag: u64 = 0
+  var buckets = WideBuckets(16 * slots_per_bucket, seed: 0), tag: u64 = 0
   route = [8 - path[0]] + path
   for step in 0..route.size - 1 {
     here = route[step]
-    for at in 0..slot_count {
+    for at in 0..slots_per_bucket {
       there = if at == slot or step == 0 { route[step + 1] } else { route[step - 1] }
       tag += 1
       while buckets.placement.homes(tag) != (min(here, there), max(here, there)) { tag += 1 }

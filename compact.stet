@@ -7,16 +7,16 @@
 part proofs/compact
 
 import ./chain { Searchable }
-import ./compact_bucket { CompactBucket, Key, slot_count, slot_is_changed }
+import ./compact_bucket { CompactBucket, Key, slots_per_bucket, slot_is_changed }
 import ./scrambler { Scrambler }
-import ./types { Entry, Outcome, Place, Removal, SlotCount }
+import ./types { Entry, Outcome, Place, Removal, SlotsPerBucket }
 
 // The hashes that share a first home are consecutive. With this many buckets there are at most 2^47
 // of them, so they differ in the low 47 bits, which a key holds.
 const key_bits = 47
 const min_buckets = 1 << (64 - key_bits)
 
-pub const min_slots = min_buckets * slot_count
+pub const min_slots = min_buckets * slots_per_bucket
 
 // How many tags `get_pack` asks the memory for before it reads any of their buckets.
 const group_size = 128
@@ -35,7 +35,7 @@ pub fn CompactBuckets.new(slots: Size, seed: u64) -> CompactBuckets {
   claim result.is_valid() and result.entry_count() == 0
   claim every tag: u64 { result.runner_of(tag) is none }
 
-  count = 2 * slots.ceil_div(2 * slot_count)
+  count = 2 * slots.ceil_div(2 * slots_per_bucket)
 
   // As in wide.stet, `filled_by` writes every page now, so that no lookup has to wait for one.
   list = List.filled_by(count, _ => CompactBucket.new())
@@ -151,7 +151,7 @@ simd fn CompactBuckets.get_group(self, tags: [u64], edit runners: [u32?]) {
     found = one.candidates(home.key.check)
 
     // A stray gets the last slot, and what's read there is thrown away.
-    slot = (found | (1 << (slot_count - 1))).trailing_zeros()
+    slot = (found | (1 << (slots_per_bucket - 1))).trailing_zeros()
     runner = one.runner(slot)
     runners[at] = if found != 0 { runner } else { none }
 
@@ -243,7 +243,7 @@ pub fn CompactBuckets.put_at(edit self, at: Size, slot: Size, entry: Entry) -> B
   spec was = old self
   spec is_new = was.is_valid() and was.runner_of(entry.tag) is none
 
-  require at < @list.size, slot < slot_count
+  require at < @list.size, slot < slots_per_bucket
   claim never panics
   claim @has_homes_of(was) and @entry_count() == was.entry_count() + Int(result)
   claim result == was.can_put_at(at, slot, entry.tag)
@@ -289,7 +289,7 @@ pub inline fn CompactBuckets.remove(edit self, tag: u64) -> Removal? {
 }
 
 pub inline fn CompactBuckets.entry_at(self, at: Size, slot: Size) -> Entry? {
-  require at < @list.size, slot < slot_count
+  require at < @list.size, slot < slots_per_bucket
   claim @entries_before(at, slot + 1) == @entries_before(at, slot) + Int(result is not none)
   claim if @is_valid() and result is some(entry) {
     @place_of(entry.tag) == (at, slot) and @runner_of(entry.tag) == entry.runner
@@ -304,7 +304,7 @@ pub inline fn CompactBuckets.entry_at(self, at: Size, slot: Size) -> Entry? {
 
 pub CompactBuckets is Searchable {
   fn bucket_count(self) -> Size { @list.size }
-  fn slots_per_bucket(self) -> SlotCount { slot_count }
+  fn slots_per_bucket(self) -> SlotsPerBucket { slots_per_bucket }
   fn has_room(self, at: Size) -> Bool { @list[at].has_room() }
   fn prefetch(self, at: Size) { @list[at].prefetch() }
 
@@ -319,7 +319,7 @@ pub CompactBuckets is Searchable {
 
     claim 0 <= result < @list.size
 
-    if not (0 <= at < @list.size and 0 <= slot < slot_count) { return 0 }
+    if not (0 <= at < @list.size and 0 <= slot < slots_per_bucket) { return 0 }
     @opposite(Home { bucket: at, key: @list[at].key(slot) }).bucket
   }
 }
@@ -481,7 +481,7 @@ spec fn CompactBuckets.has_mark(self, first: Home) -> Bool {
 pub spec fn CompactBuckets.stored_at(self, place: Place) -> Entry? {
   opaque
 
-  if place.bucket < @list.size and place.slot < slot_count {
+  if place.bucket < @list.size and place.slot < slots_per_bucket {
     @entry_at(place.bucket, place.slot)
   } else {
     none
@@ -491,12 +491,12 @@ pub spec fn CompactBuckets.stored_at(self, place: Place) -> Entry? {
 pub spec fn CompactBuckets.can_put_at(self, at: Size, slot: Size, tag: u64) -> Bool {
   first = @first_home(tag)
   (at == first.bucket or at == @opposite(first).bucket)
-    and slot < slot_count
+    and slot < slots_per_bucket
     and not @list[at].is_used(slot)
 }
 
 pub spec fn CompactBuckets.has_full_homes(self, tag: u64) -> Bool {
-  claim if result { @entry_count() >= 2 * slot_count }
+  claim if result { @entry_count() >= 2 * slots_per_bucket }
 
   @is_full(@first_home(tag).bucket) and @is_full(@opposite(@first_home(tag)).bucket)
 }
@@ -529,7 +529,7 @@ spec fn CompactBuckets.is_result_of_put(
 pub spec fn CompactBuckets.is_removal_from(self, was: CompactBuckets, place: Place) -> Bool {
   @has_homes_of(was)
     and place.bucket < @list.size
-    and place.slot < slot_count
+    and place.slot < slots_per_bucket
     and @list[place.bucket].is_removal_from(was.list[place.bucket], place.slot)
     and every at, one in @list { at == place.bucket or identical(one, was.list[at]) }
 }

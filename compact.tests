@@ -10,7 +10,7 @@ pub fn tag_between(buckets: CompactBuckets, first: Size, second: Size, variant: 
 fn expect_same(buckets: CompactBuckets, model: Map<u64, u32>) {
   var stored = List<Entry>()
   for at in 0..buckets.list.size {
-    for slot in 0..slot_count {
+    for slot in 0..slots_per_bucket {
       if buckets.entry_at(at, slot) is some(entry) { stored.push(entry) }
     }
   }
@@ -77,7 +77,7 @@ test "a chain has up to four moves, and each moved tag is still found" {
 
   // Each bucket of the path is filled with tags whose other home is the next one.
   for step in 0..=length {
-    for variant in 0..slot_count {
+    for variant in 0..slots_per_bucket {
       tag = tag_between(buckets, far_apart(step), far_apart(step + 1), variant)
       put_in_both(edit buckets, edit model, tag, u32(10 * step + variant))
     }
@@ -104,7 +104,7 @@ test "a pack of any size gets each tag's runner, and none for each stray" {
 
 test "a tag can be put in any unused slot of either home, and nowhere else" {
   var buckets = CompactBuckets(min_slots, seed: 0)
-  (at, slot) = (each(2, 5), each(0..slot_count))
+  (at, slot) = (each(2, 5), each(0..slots_per_bucket))
   entry = Entry { tag: tag_between(buckets, 2, 5, 0), runner: 1 }
   expect not buckets.put_at(3, slot, entry)
   expect buckets.put_at(at, slot, entry)

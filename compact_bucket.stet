@@ -3,9 +3,9 @@
 
 part proofs/compact_bucket
 
-pub const slot_count = 6
+pub const slots_per_bucket = 6
 
-pub type Slot = Int where 0 <= it < slot_count
+pub type Slot = Int where 0 <= it < slots_per_bucket
 
 // A search compares the checks of all the slots at once, and only looks at the rest of a key whose
 // check matches. The lowest bit of the rest says that the entry is away from its first home.
@@ -25,7 +25,7 @@ const rests_at = 48
 const flags_at = 60
 
 // The flags have a bit for each slot that's used, and their upper half has the marks.
-const all_used: u32 = (1 << slot_count) - 1
+const all_used: u32 = (1 << slots_per_bucket) - 1
 
 pub fn CompactBucket.new() -> CompactBucket {
   claim result.size() == 0 and result.has_no_repeats()
@@ -63,8 +63,8 @@ pub inline fn CompactBucket.runner(self, slot: Slot) -> u32 {
 
 // Returns a mask with a bit for each used slot that has this check.
 pub inline fn CompactBucket.candidates(self, check: u32) -> u32 {
-  claim result < 1 << slot_count
-  claim every slot in 0..slot_count {
+  claim result < 1 << slots_per_bucket
+  claim every slot in 0..slots_per_bucket {
     ((result >> slot) & 1 == 1) == (@is_used(slot) and @key(slot).check == check)
   }
 
@@ -95,8 +95,8 @@ pub inline fn CompactBucket.find(self, key: Key) -> Slot? {
 
   var left = @candidates(key.check)
   while left != 0 {
-    invariant left < 1 << slot_count
-    invariant every slot in 0..slot_count {
+    invariant left < 1 << slots_per_bucket
+    invariant every slot in 0..slots_per_bucket {
       if (left >> slot) & 1 == 1 {
         @is_used(slot) and @key(slot).check == key.check
       } else {
@@ -203,7 +203,7 @@ pub inline fn CompactBucket.mark(edit self, key: Key) {
     and @has_room() == was.has_room()
     and @has_no_repeats() == was.has_no_repeats()
   claim every other: Key { @runner_of(other) == was.runner_of(other) }
-  claim every slot in 0..slot_count {
+  claim every slot in 0..slots_per_bucket {
     @is_used(slot) == was.is_used(slot) and @is_same_at(was, slot)
   }
 
@@ -222,7 +222,7 @@ inline fn CompactBucket.flags(self) -> u32 { @bytes.load_le32(flags_at) }
 
 inline fn CompactBucket.set_flags(edit self, flags: u32) {
   claim @flags() == flags and @differs_only_in_flags(old self)
-  claim every slot in 0..slot_count { @is_same_at(old self, slot) }
+  claim every slot in 0..slots_per_bucket { @is_same_at(old self, slot) }
 
   @bytes.store_le32(flags_at, flags)
 }
@@ -235,7 +235,7 @@ pub spec fn CompactBucket.runner_of(self, key: Key) -> u32? {
 }
 
 pub spec fn CompactBucket.slot_of(self, key: Key) -> Slot? {
-  for slot in 0..slot_count {
+  for slot in 0..slots_per_bucket {
     if @has_at(slot, key) { return slot }
   }
 
@@ -246,7 +246,7 @@ pub spec fn CompactBucket.used_before(self, end: Int) -> Int {
   opaque
 
   var count = 0
-  for slot in 0..slot_count { count += Int(slot < end and @is_used(slot)) }
+  for slot in 0..slots_per_bucket { count += Int(slot < end and @is_used(slot)) }
   count
 }
 
@@ -259,7 +259,7 @@ pub spec fn CompactBucket.has_at(self, slot: Slot, key: Key) -> Bool {
 pub spec fn CompactBucket.has_no_repeats(self) -> Bool {
   opaque
 
-  every slot in 0..slot_count {
+  every slot in 0..slots_per_bucket {
     every earlier in 0..slot { not (@is_used(slot) and @has_at(earlier, @key(slot))) }
   }
 }
@@ -281,13 +281,13 @@ spec fn CompactBucket.is_same_at(self, was: CompactBucket, slot: Slot) -> Bool {
 }
 
 pub spec fn CompactBucket.has_slots_of(self, was: CompactBucket) -> Bool {
-  every slot in 0..slot_count {
+  every slot in 0..slots_per_bucket {
     @is_used(slot) == was.is_used(slot) and @is_same_at(was, slot)
   }
 }
 
 pub spec fn CompactBucket.differs_only_at(self, was: CompactBucket, changed: Slot) -> Bool {
-  every slot in 0..slot_count {
+  every slot in 0..slots_per_bucket {
     slot == changed or (@is_used(slot) == was.is_used(slot) and @is_same_at(was, slot))
   }
 }

@@ -42,7 +42,7 @@ fn add_to_stash(edit stash: Bucket, edit buckets: Buckets, entry: Entry) -> Bool
 
   // Removals may have made room for a tag since it was stashed. If it stayed for good, a table
   // whose tags come and go would in time have no stash to fall back on.
-  for slot in 0..bucket.slot_count {
+  for slot in 0..bucket.slots_per_bucket {
     invariant identical(stash, old stash) and identical(buckets, old buckets)
 
     prove if is_new { stash.runner_of(stash.tags[slot]) == stash.runners[slot] }

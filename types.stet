@@ -14,4 +14,4 @@ pub data Removal { runner: u32, place: Place }
 // No bucket of either kind has more slots than this.
 pub const max_slots = 6
 
-pub type SlotCount = Int where 1 <= it <= max_slots
+pub type SlotsPerBucket = Int where 1 <= it <= max_slots

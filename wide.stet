@@ -3,10 +3,10 @@
 
 part proofs/wide
 
-import ./bucket { Bucket, runner_in_either, slot_count, unused_tag }
+import ./bucket { Bucket, runner_in_either, slots_per_bucket, unused_tag }
 import ./chain { Searchable }
 import ./placement { Placement, max_half }
-import ./types { Entry, Outcome, Place, Removal, SlotCount }
+import ./types { Entry, Outcome, Place, Removal, SlotsPerBucket }
 
 // `get_pack` finds the homes of this many tags before it reads any of them, a row at a time.
 const group_size = 128
@@ -21,11 +21,11 @@ pub type WideBuckets { pub placement: Placement, pub list: List<Bucket> }
   where list.size == max(placement.bucket_count(), min_list_size)
 
 pub fn WideBuckets.new(slots: Size, seed: u64) -> WideBuckets {
-  require 1 <= slots <= 2 * slot_count * max_half
+  require 1 <= slots <= 2 * slots_per_bucket * max_half
   claim result.is_valid() and result.entry_count() == 0
   claim every tag: u64 { result.runner_of(tag) is none }
 
-  placement = Placement(half: slots.ceil_div(2 * slot_count), seed)
+  placement = Placement(half: slots.ceil_div(2 * slots_per_bucket), seed)
   count = max(placement.bucket_count(), min_list_size)
 
   // `List.filled` wouldn't write these zeros, and a lookup would then wait for the system to supply
@@ -204,7 +204,7 @@ pub inline fn WideBuckets.entry_at(self, at: Size, slot: Size) -> Entry? {
 
 pub WideBuckets is Searchable {
   fn bucket_count(self) -> Size { @list.size }
-  fn slots_per_bucket(self) -> SlotCount { slot_count }
+  fn slots_per_bucket(self) -> SlotsPerBucket { slots_per_bucket }
   fn has_room(self, at: Size) -> Bool { @list[at].has_room() }
   fn prefetch(self, at: Size) { @list.prefetch(at) }
 
@@ -219,7 +219,7 @@ pub WideBuckets is Searchable {
 
     claim 0 <= result < @list.size
 
-    if not (0 <= at < @list.size and 0 <= slot < slot_count) { return 0 }
+    if not (0 <= at < @list.size and 0 <= slot < slots_per_bucket) { return 0 }
     @placement.other_home(@list[at].tags[slot], at)
   }
 }
@@ -348,11 +348,11 @@ pub spec fn WideBuckets.stored_at(self, place: Place) -> Entry? {
 }
 
 pub spec fn WideBuckets.can_put_at(self, at: Size, slot: Size, tag: u64) -> Bool {
-  @is_home(tag, at) and slot == @list[at].size and slot < slot_count
+  @is_home(tag, at) and slot == @list[at].size and slot < slots_per_bucket
 }
 
 pub spec fn WideBuckets.has_full_homes(self, tag: u64) -> Bool {
-  claim if result { @entry_count() >= 2 * slot_count }
+  claim if result { @entry_count() >= 2 * slots_per_bucket }
 
   (first, second) = @placement.homes(tag)
   @is_full(first) and @is_full(second)

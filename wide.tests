@@ -26,7 +26,7 @@ test "a tag can be put in the next slot of either home, and nowhere else" (tag: 
   empty = WideBuckets(20, seed)
   (first, second) = empty.placement.homes(tag)
   for at in 0..4 {
-    for slot in 0..=slot_count {
+    for slot in 0..=slots_per_bucket {
       var buckets = copy empty
       is_put = buckets.put_at(at, slot, Entry { tag, runner: 1 })
       expect is_put == ((at == first or at == second) and slot == 0)

@@ -49,7 +49,7 @@ proof fn key_settles_the_hash(hash: u64, lowest_hash: u64, key: Key) {
 spec fn CompactBuckets.is_at(self, home: Home, place: Place) -> Bool {
   place.bucket == home.bucket
     and place.bucket < @list.size
-    and place.slot < slot_count
+    and place.slot < slots_per_bucket
     and @list[place.bucket].has_at(place.slot, home.key)
     and @runner_at(home) == @list[place.bucket].runner(place.slot)
 }
@@ -101,7 +101,7 @@ proof fn product_is_zero(stored: u16, wanted: u16, found: u32) {
 }
 
 spec fn CompactBuckets.home_at(self, place: Place) -> Home {
-  require place.bucket < @list.size, place.slot < slot_count
+  require place.bucket < @list.size, place.slot < slots_per_bucket
 
   Home { bucket: place.bucket, key: @list[place.bucket].key(place.slot) }
 }
@@ -251,7 +251,7 @@ proof fn entry_is_displaced(
   require was.is_valid(), was.is_ready_for(tag, home), was.runner_of(tag) is none
   require now.has_homes_of(was),
     every at, one in now.list { at == place.bucket or one == was.list[at] }
-  require place.slot < slot_count,
+  require place.slot < slots_per_bucket,
     before.is_used(place.slot),
     after.differs_only_at(before, place.slot)
   require after.has_at(place.slot, key), after.runner(place.slot) == runner
@@ -279,7 +279,7 @@ proof fn used_slot_is_found(buckets: CompactBuckets, place: Place) {
   spec home = buckets.home_at(place)
   spec tag = buckets.tag_at(home)
 
-  require buckets.is_valid(), place.bucket < buckets.list.size, place.slot < slot_count
+  require buckets.is_valid(), place.bucket < buckets.list.size, place.slot < slots_per_bucket
   require one.is_used(place.slot)
 
   claim buckets.runner_of(tag) == one.runner(place.slot)
@@ -295,7 +295,7 @@ pub proof fn known_tag_is_stored(buckets: CompactBuckets, tag: u64) {
   require buckets.runner_of(tag) is not none
   claim buckets.place_of(tag) is some((at, slot))
     and at < buckets.list.size
-    and slot < slot_count
+    and slot < slots_per_bucket
     and buckets.entry_at(at, slot)?.tag == tag
 
   tag_is_in_one_home(buckets, tag)
@@ -305,7 +305,7 @@ pub proof fn known_tag_is_stored(buckets: CompactBuckets, tag: u64) {
 
 // Filling one slot leaves the others standing for the same tags.
 proof fn slot_is_filled(was: CompactBuckets, now: CompactBuckets, filled: Place, entry: Entry) {
-  require now.has_homes_of(was), filled.bucket < was.list.size, filled.slot < slot_count
+  require now.has_homes_of(was), filled.bucket < was.list.size, filled.slot < slots_per_bucket
   require now.list[filled.bucket].is_used(filled.slot),
     now.list[filled.bucket].runner(filled.slot) == entry.runner
   require was.is_home(entry.tag, now.home_at(filled))
@@ -314,7 +314,7 @@ proof fn slot_is_filled(was: CompactBuckets, now: CompactBuckets, filled: Place,
   claim every place: Place {
     now.stored_at(place) == if place == filled { some(entry) } else { was.stored_at(place) }
   } by {
-    if place.bucket < was.list.size and place.slot < slot_count {
+    if place.bucket < was.list.size and place.slot < slots_per_bucket {
       homes_are_a_pair(was, entry.tag, now.home_at(filled))
       homes_stay(was, now, entry.tag, now.home_at(place))
     }

@@ -39,8 +39,8 @@ pub proof fn slot_is_changed(was: CompactBucket, now: CompactBucket, slot: Slot)
 }
 
 pub proof fn search_finds_any_slot(bucket: CompactBucket, key: Key) {
-  claim bucket.lacks(key) == every slot in 0..slot_count { not bucket.has_at(slot, key) }
-  claim every slot in 0..slot_count {
+  claim bucket.lacks(key) == every slot in 0..slots_per_bucket { not bucket.has_at(slot, key) }
+  claim every slot in 0..slots_per_bucket {
     if bucket.has_no_repeats() and bucket.has_at(slot, key) {
       bucket.slot_of(key) == slot and bucket.runner_of(key) == bucket.runner(slot)
     }
@@ -49,5 +49,5 @@ pub proof fn search_finds_any_slot(bucket: CompactBucket, key: Key) {
 
 pub proof fn used_slots_add_up(bucket: CompactBucket, slot: Slot) {
   claim bucket.used_before(slot + 1) == bucket.used_before(slot) + Int(bucket.is_used(slot))
-  claim bucket.used_before(0) == 0 and bucket.used_before(slot_count) == bucket.size()
+  claim bucket.used_before(0) == 0 and bucket.used_before(slots_per_bucket) == bucket.size()
 }

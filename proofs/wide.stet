@@ -56,7 +56,7 @@ pub proof fn known_tag_is_stored(buckets: WideBuckets, tag: u64) {
   require buckets.runner_of(tag) is not none
   claim buckets.place_of(tag) is some((at, slot))
     and at < buckets.list.size
-    and slot < slot_count
+    and slot < slots_per_bucket
     and buckets.entry_at(at, slot)?.tag == tag
 }
 
