@@ -62,12 +62,12 @@ pub inline fn Buckets.put(edit self, entry: Entry) -> Outcome {
 
 // Stores a new tag in just this slot. Returns false if the bucket isn't one of the tag's homes, or
 // can't use that slot next.
-pub fn Buckets.put_at(edit self, at: Size, slot: Size, entry: Entry) -> Bool {
-  require at < @count(), slot < max_slots
+pub fn Buckets.put_at(edit self, place: Place, entry: Entry) -> Bool {
+  require place.bucket < @count(), place.slot < max_slots
 
   match edit self {
-    :wide(buckets) => buckets.put_at(at, slot, entry)
-    :compact(buckets) => buckets.put_at(at, slot, entry)
+    :wide(buckets) => buckets.put_at(place, entry)
+    :compact(buckets) => buckets.put_at(place, entry)
   }
 }
 
@@ -108,26 +108,26 @@ pub fn Buckets.count(self) -> Size {
   }
 }
 
-pub inline fn Buckets.entry_at(self, at: Size, slot: Size) -> Entry? {
-  require at < @count(), slot < max_slots
+pub inline fn Buckets.entry_at(self, place: Place) -> Entry? {
+  require place.bucket < @count(), place.slot < max_slots
 
   match self {
-    :wide(buckets) => buckets.entry_at(at, slot)
-    :compact(buckets) => buckets.entry_at(at, slot)
+    :wide(buckets) => buckets.entry_at(place)
+    :compact(buckets) => buckets.entry_at(place)
   }
 }
 
-pub spec fn Buckets.place_of(self, tag: u64) -> (Size, Size)? {
+pub spec fn Buckets.place_of(self, tag: u64) -> Place? {
   match self {
     :wide(buckets) => buckets.place_of(tag)
     :compact(buckets) => buckets.place_of(tag)
   }
 }
 
-pub spec fn Buckets.entries_before(self, at: Size, slot: Int) -> Int {
+pub spec fn Buckets.entries_before(self, place: Place) -> Int {
   match self {
-    :wide(buckets) => buckets.entries_before(at, slot)
-    :compact(buckets) => buckets.entries_before(at, slot)
+    :wide(buckets) => buckets.entries_before(place)
+    :compact(buckets) => buckets.entries_before(place)
   }
 }
 
@@ -187,9 +187,7 @@ pub spec fn Buckets.runner_of(self, tag: u64) -> u32? {
 }
 
 pub spec fn Buckets.stored_at(self, place: Place) -> Entry? {
-  claim if place.bucket < @count() and place.slot < max_slots {
-    result == @entry_at(place.bucket, place.slot)
-  }
+  claim if place.bucket < @count() and place.slot < max_slots { result == @entry_at(place) }
 
   match self {
     :wide(buckets) => buckets.stored_at(place)
@@ -197,10 +195,10 @@ pub spec fn Buckets.stored_at(self, place: Place) -> Entry? {
   }
 }
 
-pub spec fn Buckets.can_put_at(self, at: Size, slot: Size, tag: u64) -> Bool {
+pub spec fn Buckets.can_put_at(self, place: Place, tag: u64) -> Bool {
   match self {
-    :wide(buckets) => buckets.can_put_at(at, slot, tag)
-    :compact(buckets) => buckets.can_put_at(at, slot, tag)
+    :wide(buckets) => buckets.can_put_at(place, tag)
+    :compact(buckets) => buckets.can_put_at(place, tag)
   }
 }
 
@@ -222,10 +220,10 @@ pub spec fn Buckets.is_removal_from(self, was: Buckets, place: Place, entry: Ent
 
 pub proof fn known_tag_is_stored(either: Buckets, tag: u64) {
   require either.runner_of(tag) is not none
-  claim either.place_of(tag) is some((at, slot))
-    and at < either.count()
-    and slot < max_slots
-    and either.entry_at(at, slot)?.tag == tag
+  claim either.place_of(tag) is some(place)
+    and place.bucket < either.count()
+    and place.slot < max_slots
+    and either.entry_at(place)?.tag == tag
 
   if either is :wide(buckets) { wide.known_tag_is_stored(buckets, tag) }
   if either is :compact(buckets) { compact.known_tag_is_stored(buckets, tag) }
@@ -233,16 +231,18 @@ pub proof fn known_tag_is_stored(either: Buckets, tag: u64) {
 
 pub proof fn counts_carry_over(either: Buckets, at: Size) {
   require either.is_valid(), at <= either.count()
-  claim either.entries_before(at, max_slots) == either.entries_before(at + 1, 0)
+  claim either.entries_before(Place.end_of(at)) == either.entries_before(Place.start_of(at + 1))
   claim if at == either.count() {
-    every slot in 0..=max_slots { either.entries_before(at, slot) == either.entry_count() }
+    every slot in 0..=max_slots {
+      either.entries_before(Place { bucket: at, slot }) == either.entry_count()
+    }
   }
 
   if either is :wide(buckets) and at == either.count() {
     prove every slot in 0..=max_slots {
-      buckets.entries_before(at, slot) == buckets.entry_count()
+      buckets.entries_before(Place { bucket: at, slot }) == buckets.entry_count()
     } by {
-      wide.padding_is_empty(buckets, at, slot)
+      wide.padding_is_empty(buckets, Place { bucket: at, slot })
     }
   }
 
@@ -259,7 +259,7 @@ pub proof fn entry_fits_again(original: Buckets, fresh: Buckets, place: Place, e
     fresh.stored_at(previous) == original.stored_at(previous)
   }
 
-  claim fresh.can_put_at(place.bucket, place.slot, entry.tag)
+  claim fresh.can_put_at(place, entry.tag)
 
   if original is :compact(one) and fresh is :compact(other) {
     compact.entry_fits_again(one, other, place, entry)

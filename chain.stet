@@ -30,11 +30,11 @@ pub trait Searchable {
   other_home(self, place: Place) -> Size
     require place.bucket < @bucket_count(), place.slot < @slots_per_bucket()
     claim result < @bucket_count()
-    claim result == @destination(place.bucket, place.slot)
+    claim result == @destination(place)
 
   // The same answers for contracts and claims to use, which are defined for any numbers.
   is_full(self, at: Int) -> Bool
-  spec destination(self, at: Int, slot: Int) -> Int
+  spec destination(self, place: Place) -> Size
 }
 
 // The entry at `moves[0]` goes to the bucket `end`, which has room. Each later one takes the place
@@ -84,7 +84,9 @@ inline fn search<B: Searchable>(buckets: B, homes: (Size, Size), edit tree: [Siz
     // Asking for all the children before reading any lets their cache misses overlap.
     var children: [Size; max_slots] = [0; max_slots]
     for slot in 0..slots {
-      invariant every done in 0..slot { children[done] == buckets.destination(tree[node], done) }
+      invariant every done in 0..slot {
+        children[done] == buckets.destination(Place { bucket: tree[node], slot: done })
+      }
 
       children[slot] = buckets.other_home(Place { bucket: tree[node], slot })
       buckets.prefetch(children[slot])
@@ -152,7 +154,7 @@ pub spec fn Chain.is_sound<B: Searchable>(self, buckets: B) -> Bool {
     from = @moves[step]
     buckets.is_full(from.bucket)
       and from.slot < buckets.slots_per_bucket()
-      and buckets.destination(from.bucket, from.slot) == @bucket(step)
+      and buckets.destination(from) == @bucket(step)
       and every other in 0..step { @moves[other].bucket != from.bucket }
   }
 }

@@ -239,35 +239,34 @@ fn CompactBuckets.put_anywhere(edit self, first: Home, runner: u32) -> Outcome {
   :added
 }
 
-pub fn CompactBuckets.put_at(edit self, at: Size, slot: Size, entry: Entry) -> Bool {
+pub fn CompactBuckets.put_at(edit self, place: Place, entry: Entry) -> Bool {
   spec was = old self
   spec is_new = was.is_valid() and was.runner_of(entry.tag) is none
 
-  require at < @list.size, slot < slots_per_bucket
+  require place.bucket < @list.size, place.slot < slots_per_bucket
   claim never panics
   claim @has_homes_of(was) and @entry_count() == was.entry_count() + Int(result)
-  claim result == was.can_put_at(at, slot, entry.tag)
+  claim result == was.can_put_at(place, entry.tag)
   claim if not result { identical(self, was) }
   claim if result and is_new { @is_valid() and @is_update_of(was, entry.tag, entry.runner) }
   claim if result {
-    every place: Place {
-      @stored_at(place)
-        == if place == Place { bucket: at, slot } { some(entry) } else { was.stored_at(place) }
+    every other: Place {
+      @stored_at(other) == if other == place { some(entry) } else { was.stored_at(other) }
     }
   }
 
   first = @first_home(entry.tag)
-  home = if at == first.bucket { first } else { @opposite(first) }
-  if at != home.bucket or @list[at].is_used(slot) { return false }
+  home = if place.bucket == first.bucket { first } else { @opposite(first) }
+  if place.bucket != home.bucket or @list[place.bucket].is_used(place.slot) { return false }
 
   if home.key.is_away() { @list[first.bucket].mark(first.key) }
-  @list[at].fill(slot, home.key, entry.runner)
+  @list[place.bucket].fill(place.slot, home.key, entry.runner)
   proof if is_new {
     tag_is_in_one_home(was, entry.tag)
     tag_is_updated(was, self, entry.tag, home, entry.runner)
   }
 
-  proof slot_is_filled(was, self, Place { bucket: at, slot }, entry)
+  proof slot_is_filled(was, self, place, entry)
   true
 }
 
@@ -288,18 +287,19 @@ pub inline fn CompactBuckets.remove(edit self, tag: u64) -> Removal? {
   Removal { runner, place }
 }
 
-pub inline fn CompactBuckets.entry_at(self, at: Size, slot: Size) -> Entry? {
-  require at < @list.size, slot < slots_per_bucket
-  claim @entries_before(at, slot + 1) == @entries_before(at, slot) + Int(result is not none)
+pub inline fn CompactBuckets.entry_at(self, place: Place) -> Entry? {
+  require place.bucket < @list.size, place.slot < slots_per_bucket
+  claim @entries_before(place.next_slot()) == @entries_before(place) + Int(result is not none)
   claim if @is_valid() and result is some(entry) {
-    @place_of(entry.tag) == (at, slot) and @runner_of(entry.tag) == entry.runner
+    @place_of(entry.tag) == place and @runner_of(entry.tag) == entry.runner
   }
 
-  one = @list[at]
+  (one, slot) = (@list[place.bucket], place.slot)
   proof compact_bucket.used_slots_add_up(one, slot)
   if not one.is_used(slot) { return none }
-  proof if @is_valid() { used_slot_is_found(self, Place { bucket: at, slot }) }
-  Entry { tag: @tag_at(Home { bucket: at, key: one.key(slot) }), runner: one.runner(slot) }
+  proof if @is_valid() { used_slot_is_found(self, place) }
+  home = Home { bucket: place.bucket, key: one.key(slot) }
+  Entry { tag: @tag_at(home), runner: one.runner(slot) }
 }
 
 pub CompactBuckets is Searchable {
@@ -314,13 +314,13 @@ pub CompactBuckets is Searchable {
 
   fn is_full(self, at: Int) -> Bool { 0 <= at < @list.size and not @list[at].has_room() }
 
-  spec fn destination(self, at: Int, slot: Int) -> Int {
+  spec fn destination(self, place: Place) -> Size {
     opaque
 
-    claim 0 <= result < @list.size
+    claim result < @list.size
 
-    if not (0 <= at < @list.size and 0 <= slot < slots_per_bucket) { return 0 }
-    @opposite(Home { bucket: at, key: @list[at].key(slot) }).bucket
+    if place.bucket >= @list.size or place.slot >= slots_per_bucket { return 0 }
+    @opposite(@home_at(place)).bucket
   }
 }
 
@@ -423,19 +423,19 @@ inline fn scaled(hash: u64, count: Size) -> Size {
 
 pub spec fn CompactBuckets.entry_count(self) -> Int { @list.sum(one => one.size()) }
 
-pub spec fn CompactBuckets.entries_before(self, at: Size, slot: Int) -> Int {
+pub spec fn CompactBuckets.entries_before(self, place: Place) -> Int {
   claim result <= @entry_count()
 
-  if at >= @list.size { return @entry_count() }
-  @list[..at].sum(one => one.size()) + @list[at].used_before(slot)
+  if place.bucket >= @list.size { return @entry_count() }
+  @list[..place.bucket].sum(one => one.size()) + @list[place.bucket].used_before(place.slot)
 }
 
-pub spec fn CompactBuckets.place_of(self, tag: u64) -> (Size, Size)? {
+pub spec fn CompactBuckets.place_of(self, tag: u64) -> Place? {
   opaque
 
   first = @first_home(tag)
   home = if @runner_at(first) is none { @opposite(first) } else { first }
-  (home.bucket, try @list[home.bucket].slot_of(home.key))
+  Place { bucket: home.bucket, slot: try @list[home.bucket].slot_of(home.key) }
 }
 
 // The plainest search, in whose terms the claims say what the buckets hold. It ignores the marks.
@@ -481,18 +481,14 @@ spec fn CompactBuckets.has_mark(self, first: Home) -> Bool {
 pub spec fn CompactBuckets.stored_at(self, place: Place) -> Entry? {
   opaque
 
-  if place.bucket < @list.size and place.slot < slots_per_bucket {
-    @entry_at(place.bucket, place.slot)
-  } else {
-    none
-  }
+  if place.bucket < @list.size and place.slot < slots_per_bucket { @entry_at(place) } else { none }
 }
 
-pub spec fn CompactBuckets.can_put_at(self, at: Size, slot: Size, tag: u64) -> Bool {
+pub spec fn CompactBuckets.can_put_at(self, place: Place, tag: u64) -> Bool {
   first = @first_home(tag)
-  (at == first.bucket or at == @opposite(first).bucket)
-    and slot < slots_per_bucket
-    and not @list[at].is_used(slot)
+  (place.bucket == first.bucket or place.bucket == @opposite(first).bucket)
+    and place.slot < slots_per_bucket
+    and not @list[place.bucket].is_used(place.slot)
 }
 
 pub spec fn CompactBuckets.has_full_homes(self, tag: u64) -> Bool {

@@ -11,7 +11,7 @@ fn expect_same(buckets: CompactBuckets, model: Map<u64, u32>) {
   var stored = List<Entry>()
   for at in 0..buckets.list.size {
     for slot in 0..slots_per_bucket {
-      if buckets.entry_at(at, slot) is some(entry) { stored.push(entry) }
+      if buckets.entry_at(Place { bucket: at, slot }) is some(entry) { stored.push(entry) }
     }
   }
 
@@ -106,10 +106,13 @@ test "a tag can be put in any unused slot of either home, and nowhere else" {
   var buckets = CompactBuckets(min_slots, seed: 0)
   (at, slot) = (each(2, 5), each(0..slots_per_bucket))
   entry = Entry { tag: tag_between(buckets, 2, 5, 0), runner: 1 }
-  expect not buckets.put_at(3, slot, entry)
-  expect buckets.put_at(at, slot, entry)
-  expect not buckets.put_at(at, slot, Entry { tag: tag_between(buckets, 2, 5, 1), runner: 2 })
-  expect buckets.entry_at(at, slot) == entry and buckets.get(entry.tag) == 1
+  expect not buckets.put_at(Place { bucket: 3, slot }, entry)
+  expect buckets.put_at(Place { bucket: at, slot }, entry)
+  expect not buckets.put_at(
+    Place { bucket: at, slot },
+    Entry { tag: tag_between(buckets, 2, 5, 1), runner: 2 },
+  )
+  expect buckets.entry_at(Place { bucket: at, slot }) == entry and buckets.get(entry.tag) == 1
 }
 
 // Buckets that are odd and even by turns, and far enough apart that their tags get different marks.

@@ -2,30 +2,34 @@
 
 part of tagtable
 
+inline fn TagTable.has_place(self, place: Place) -> Bool {
+  place.bucket <= @buckets.count() and place.slot < max_slots
+}
+
 // What's stored in one slot of a bucket. The stash counts as the bucket after the last.
-inline fn TagTable.entry_at(self, at: Size, slot: Size) -> Entry? {
-  require at <= @buckets.count(), slot < max_slots
-  claim @entries_before(at, slot + 1) == @entries_before(at, slot) + Int(result is not none)
+inline fn TagTable.entry_at(self, place: Place) -> Entry? {
+  require @has_place(place)
+  claim @entries_before(place.next_slot()) == @entries_before(place) + Int(result is not none)
   claim if result is some(entry) {
-    @place_of(entry.tag) == (at, slot) and @get(entry.tag) == entry.runner
+    @place_of(entry.tag) == place and @get(entry.tag) == entry.runner
   }
 
-  if at < @buckets.count() { return @buckets.entry_at(at, slot) }
-  proof buckets.counts_carry_over(@buckets, at)
-  if slot < @stash.size { @stash.entry(slot) } else { none }
+  if place.bucket < @buckets.count() { return @buckets.entry_at(place) }
+  proof buckets.counts_carry_over(@buckets, place.bucket)
+  if place.slot < @stash.size { @stash.entry(place.slot) } else { none }
 }
 
 // Adds a tag in just this slot. Returns false if it's already present, or can't be stored there.
-fn TagTable.put_at(edit self, at: Size, slot: Size, entry: Entry) -> Bool {
-  require at <= @buckets.count(), slot < max_slots
-  claim result == (old self).can_put_at(at, slot, entry.tag)
-  claim if result { @is_addition_to(old self, Place { bucket: at, slot }, entry) }
+fn TagTable.put_at(edit self, place: Place, entry: Entry) -> Bool {
+  require @has_place(place)
+  claim result == (old self).can_put_at(place, entry.tag)
+  claim if result { @is_addition_to(old self, place, entry) }
 
   if @get(entry.tag) is not none { return false }
-  is_put = if at < @buckets.count() {
-    @buckets.put_at(at, slot, entry)
+  is_put = if place.bucket < @buckets.count() {
+    @buckets.put_at(place, entry)
   } else {
-    @stash.push_at(slot, entry)
+    @stash.push_at(place.slot, entry)
   }
 
   if is_put { @size += 1 }
@@ -50,13 +54,13 @@ fn TagTable.entries(self) -> List<Entry> {
   var entries = List<Entry>()
   entries.reserve(@size)
   for at in 0..@buckets.count() + 1 {
-    invariant @is_listed_up_to(entries, at, 0)
+    invariant @is_listed_up_to(entries, Place.start_of(at))
 
     for slot in 0..max_slots {
-      invariant @is_listed_up_to(entries, at, slot)
+      invariant @is_listed_up_to(entries, Place { bucket: at, slot })
 
       prove every tag: Tag { @is_stored_if_known(tag) } by { known_tag_is_stored(self, tag) }
-      if @entry_at(at, slot) is some(entry) { entries.push(entry) }
+      if @entry_at(Place { bucket: at, slot }) is some(entry) { entries.push(entry) }
     }
 
     proof buckets.counts_carry_over(@buckets, at)

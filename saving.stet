@@ -14,7 +14,10 @@ fn TagTable.mask_at(self, at: Size) -> u8 {
   claim @has_mask(at, result)
 
   var mask: u8 = 0
-  for slot in 0..max_slots { mask |= u8(@entry_at(at, slot) is not none) << slot }
+  for slot in 0..max_slots {
+    mask |= u8(@entry_at(Place { bucket: at, slot }) is not none) << slot
+  }
+
   mask
 }
 
@@ -25,7 +28,7 @@ fn TagTable.from_snapshot(saved: Snapshot) -> TagTable? {
   }
 
   var tags = TagTable.with_slots(saved.slots, saved.seed)
-  prove every original: TagTable { tags.is_on_course(saved, original, 0, 0) } by {
+  prove every original: TagTable { tags.is_on_course(saved, original, Place.start_of(0)) } by {
     loading_starts(tags, saved, original)
   }
 
@@ -33,28 +36,33 @@ fn TagTable.from_snapshot(saved: Snapshot) -> TagTable? {
     invariant tags.slots == saved.slots
 
     // So far, it's a copy of any table that has this snapshot.
-    invariant every original: TagTable { tags.is_on_course(saved, original, at, 0) }
+    invariant every original: TagTable { tags.is_on_course(saved, original, Place.start_of(at)) }
 
     if mask >> max_slots != 0 { return none }
     for slot in 0..max_slots {
-      invariant every original: TagTable { tags.is_on_course(saved, original, at, slot) }
+      invariant every original: TagTable {
+        tags.is_on_course(saved, original, Place { bucket: at, slot })
+      }
 
-      prove every original: TagTable { tags.is_ready_for(saved, original, at, slot) } by {
-        next_entry_fits(tags, saved, original, at, slot)
+      place = Place { bucket: at, slot }
+      prove every original: TagTable { tags.is_ready_for(saved, original, place) } by {
+        next_entry_fits(tags, saved, original, place)
       }
 
       spec was = tags
       if (mask >> slot) & 1 == 1 {
         entry = try saved.entries.get(tags.size)
-        if not tags.put_at(at, slot, entry) { return none }
+        if not tags.put_at(place, entry) { return none }
       }
 
-      prove every original: TagTable { tags.is_on_course(saved, original, at, slot + 1) } by {
-        slot_is_loaded(was, tags, saved, original, at, slot)
+      prove every original: TagTable { tags.is_on_course(saved, original, place.next_slot()) } by {
+        slot_is_loaded(was, tags, saved, original, place)
       }
     }
 
-    prove every original: TagTable { tags.is_on_course(saved, original, at + 1, 0) } by {
+    prove every original: TagTable {
+      tags.is_on_course(saved, original, Place.start_of(at + 1))
+    } by {
       bucket_is_loaded(tags, saved, original, at)
     }
   }

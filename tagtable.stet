@@ -289,13 +289,16 @@ pub fn TagTable.rebuilt(self, capacity: Size, seed: u64) -> TagTable fails Full 
 
   var fresh = TagTable(capacity, seed)
   for at in 0..@buckets.count() + 1 {
-    invariant 10 * capacity <= 9 * fresh.slots and fresh.is_copy_up_to(self, at, 0)
+    invariant 10 * capacity <= 9 * fresh.slots and fresh.is_copy_up_to(self, Place.start_of(at))
 
     for slot in 0..max_slots {
-      invariant 10 * capacity <= 9 * fresh.slots and fresh.is_copy_up_to(self, at, slot)
+      invariant 10 * capacity <= 9 * fresh.slots
+        and fresh.is_copy_up_to(self, Place { bucket: at, slot })
 
       prove every tag: Tag { @is_stored_if_known(tag) } by { known_tag_is_stored(self, tag) }
-      if @entry_at(at, slot) is some(entry) { fresh.insert(entry.tag, entry.runner) }
+      if @entry_at(Place { bucket: at, slot }) is some(entry) {
+        fresh.insert(entry.tag, entry.runner)
+      }
     }
 
     proof buckets.counts_carry_over(@buckets, at)

@@ -7,7 +7,7 @@ fn TagTable.stored(self) -> List<Entry> {
   var entries = List<Entry>()
   for at in 0..=@buckets.count() {
     for slot in 0..max_slots {
-      if @entry_at(at, slot) is some(entry) { entries.push(entry) }
+      if @entry_at(Place { bucket: at, slot }) is some(entry) { entries.push(entry) }
     }
   }
 

@@ -15,3 +15,19 @@ pub data Removal { runner: u32, place: Place }
 pub const max_slots = 6
 
 pub type SlotsPerBucket = Int where 1 <= it <= max_slots
+
+// Places are in order of bucket, and then of slot.
+pub spec fn Place.is_before(self, other: Place) -> Bool {
+  @bucket < other.bucket or (@bucket == other.bucket and @slot < other.slot)
+}
+
+pub spec fn Place.start_of(bucket: Size) -> Place { Place { bucket, slot: 0 } }
+
+// It's past the last slot of this bucket, and before the first of the next.
+pub spec fn Place.end_of(bucket: Size) -> Place { Place { bucket, slot: max_slots } }
+
+pub spec fn Place.next_slot(self) -> Place {
+  require @slot < max_slots
+
+  Place { ..self, slot: @slot + 1 }
+}

@@ -6,7 +6,7 @@ part proofs/wide
 import ./bucket { Bucket, runner_in_either, slots_per_bucket, unused_tag }
 import ./chain { Searchable }
 import ./placement { Placement, max_half }
-import ./types { Entry, Outcome, Place, Removal, SlotsPerBucket }
+import ./types { Entry, Outcome, Place, Removal, SlotsPerBucket, max_slots }
 
 // `get_pack` finds the homes of this many tags before it reads any of them, a row at a time.
 const group_size = 128
@@ -153,24 +153,24 @@ pub fn WideBuckets.put(edit self, entry: Entry) -> Outcome {
   if @put_by_chain(entry, homes) { :added } else { :no_room }
 }
 
-pub fn WideBuckets.put_at(edit self, at: Size, slot: Size, entry: Entry) -> Bool {
+pub fn WideBuckets.put_at(edit self, place: Place, entry: Entry) -> Bool {
   spec was = old self
   spec is_new = was.is_valid() and was.runner_of(entry.tag) is none
 
   claim never panics
   claim @entry_count() == was.entry_count() + Int(result)
-  claim result == was.can_put_at(at, slot, entry.tag)
+  claim result == was.can_put_at(place, entry.tag)
   claim if not result { identical(self, was) }
   claim if result and is_new { @is_valid() and @is_update_of(was, entry.tag, entry.runner) }
   claim if result {
-    every place: Place {
-      @stored_at(place)
-        == if place == Place { bucket: at, slot } { some(entry) } else { was.stored_at(place) }
+    every other: Place {
+      @stored_at(other) == if other == place { some(entry) } else { was.stored_at(other) }
     }
   }
 
   (first, second) = @placement.homes(entry.tag)
-  (at == first or at == second) and @list[at].push_at(slot, entry)
+  is_home = place.bucket == first or place.bucket == second
+  is_home and @list[place.bucket].push_at(place.slot, entry)
 }
 
 pub inline fn WideBuckets.remove(edit self, tag: u64) -> Removal? {
@@ -190,14 +190,14 @@ pub inline fn WideBuckets.remove(edit self, tag: u64) -> Removal? {
   Removal { runner: @list[place.bucket].remove(place.slot).runner, place }
 }
 
-pub inline fn WideBuckets.entry_at(self, at: Size, slot: Size) -> Entry? {
-  require at < @list.size
-  claim @entries_before(at, slot + 1) == @entries_before(at, slot) + Int(result is not none)
+pub inline fn WideBuckets.entry_at(self, place: Place) -> Entry? {
+  require place.bucket < @list.size, place.slot < max_slots
+  claim @entries_before(place.next_slot()) == @entries_before(place) + Int(result is not none)
   claim if @is_valid() and result is some(entry) {
-    @place_of(entry.tag) == (at, slot) and @runner_of(entry.tag) == entry.runner
+    @place_of(entry.tag) == place and @runner_of(entry.tag) == entry.runner
   }
 
-  one = @list[at]
+  (one, slot) = (@list[place.bucket], place.slot)
   prove if slot < one.size and one.has_no_repeats() { one.find(one.tags[slot]) == slot }
   if slot < one.size { one.entry(slot) } else { none }
 }
@@ -214,13 +214,13 @@ pub WideBuckets is Searchable {
 
   fn is_full(self, at: Int) -> Bool { 0 <= at < @list.size and not @list[at].has_room() }
 
-  spec fn destination(self, at: Int, slot: Int) -> Int {
+  spec fn destination(self, place: Place) -> Size {
     opaque
 
-    claim 0 <= result < @list.size
+    claim result < @list.size
 
-    if not (0 <= at < @list.size and 0 <= slot < slots_per_bucket) { return 0 }
-    @placement.other_home(@list[at].tags[slot], at)
+    if place.bucket >= @list.size or place.slot >= slots_per_bucket { return 0 }
+    @placement.other_home(@list[place.bucket].tags[place.slot], place.bucket)
   }
 }
 
@@ -309,17 +309,17 @@ inline fn WideBuckets.find(self, tag: u64, homes: (Size, Size)) -> Place? {
 
 pub spec fn WideBuckets.entry_count(self) -> Int { @list.sum(one => Int(one.size)) }
 
-pub spec fn WideBuckets.entries_before(self, at: Size, slot: Int) -> Int {
+pub spec fn WideBuckets.entries_before(self, place: Place) -> Int {
   claim result <= @entry_count()
 
-  if at >= @list.size { return @entry_count() }
-  @list[..at].sum(one => Int(one.size)) + min(slot, Int(@list[at].size))
+  if place.bucket >= @list.size { return @entry_count() }
+  @list[..place.bucket].sum(one => Int(one.size)) + min(place.slot, Int(@list[place.bucket].size))
 }
 
-pub spec fn WideBuckets.place_of(self, tag: u64) -> (Size, Size)? {
+pub spec fn WideBuckets.place_of(self, tag: u64) -> Place? {
   (first, second) = @placement.homes(tag)
   at = if @list[first].lacks(tag) { second } else { first }
-  (at, try @list[at].find(tag))
+  Place { bucket: at, slot: try @list[at].find(tag) }
 }
 
 // The plainest search, in whose terms the claims say what the buckets hold.
@@ -344,11 +344,13 @@ pub spec fn WideBuckets.is_valid(self) -> Bool {
 pub spec fn WideBuckets.stored_at(self, place: Place) -> Entry? {
   opaque
 
-  if place.bucket < @list.size { @entry_at(place.bucket, place.slot) } else { none }
+  if place.bucket < @list.size and place.slot < max_slots { @entry_at(place) } else { none }
 }
 
-pub spec fn WideBuckets.can_put_at(self, at: Size, slot: Size, tag: u64) -> Bool {
-  @is_home(tag, at) and slot == @list[at].size and slot < slots_per_bucket
+pub spec fn WideBuckets.can_put_at(self, place: Place, tag: u64) -> Bool {
+  @is_home(tag, place.bucket)
+    and place.slot == @list[place.bucket].size
+    and place.slot < slots_per_bucket
 }
 
 pub spec fn WideBuckets.has_full_homes(self, tag: u64) -> Bool {

@@ -28,7 +28,7 @@ test "a tag can be put in the next slot of either home, and nowhere else" (tag: 
   for at in 0..4 {
     for slot in 0..=slots_per_bucket {
       var buckets = copy empty
-      is_put = buckets.put_at(at, slot, Entry { tag, runner: 1 })
+      is_put = buckets.put_at(Place { bucket: at, slot }, Entry { tag, runner: 1 })
       expect is_put == ((at == first or at == second) and slot == 0)
       expect if is_put { buckets.get(tag) == 1 } else { buckets == empty }
     }

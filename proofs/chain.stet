@@ -4,7 +4,7 @@
 part of chain
 
 // The bucket that a node stands for, in a tree with no limit on its size.
-spec fn bucket_at<B: Searchable>(buckets: B, homes: (Size, Size), node: Int) -> Int {
+spec fn bucket_at<B: Searchable>(buckets: B, homes: (Size, Size), node: Int) -> Size {
   decreases max(node, 0)
 
   if node < root_count {
@@ -12,10 +12,8 @@ spec fn bucket_at<B: Searchable>(buckets: B, homes: (Size, Size), node: Int) -> 
   }
 
   slots = buckets.slots_per_bucket()
-  buckets.destination(
-    bucket_at(buckets, homes, (node - root_count) / slots),
-    (node - root_count) % slots,
-  )
+  parent = bucket_at(buckets, homes, (node - root_count) / slots)
+  buckets.destination(Place { bucket: parent, slot: (node - root_count) % slots })
 }
 
 // How many nodes are at most this many moves from a root.
@@ -50,7 +48,7 @@ proof fn child_is_a_destination<B: Searchable>(
 ) {
   require node >= 0, 0 <= slot < buckets.slots_per_bucket()
   claim bucket_at(buckets, homes, root_count + node * buckets.slots_per_bucket() + slot)
-    == buckets.destination(bucket_at(buckets, homes, node), slot)
+    == buckets.destination(Place { bucket: bucket_at(buckets, homes, node), slot })
 }
 
 // If an earlier node had the parent's bucket, then an earlier child would have this node's.

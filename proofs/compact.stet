@@ -283,7 +283,7 @@ proof fn used_slot_is_found(buckets: CompactBuckets, place: Place) {
   require one.is_used(place.slot)
 
   claim buckets.runner_of(tag) == one.runner(place.slot)
-  claim buckets.place_of(tag) == (place.bucket, place.slot)
+  claim buckets.place_of(tag) == place
 
   stored_key_belongs(buckets, home)
   compact_bucket.search_finds_any_slot(one, home.key)
@@ -293,10 +293,10 @@ proof fn used_slot_is_found(buckets: CompactBuckets, place: Place) {
 
 pub proof fn known_tag_is_stored(buckets: CompactBuckets, tag: u64) {
   require buckets.runner_of(tag) is not none
-  claim buckets.place_of(tag) is some((at, slot))
-    and at < buckets.list.size
-    and slot < slots_per_bucket
-    and buckets.entry_at(at, slot)?.tag == tag
+  claim buckets.place_of(tag) is some(place)
+    and place.bucket < buckets.list.size
+    and place.slot < slots_per_bucket
+    and buckets.entry_at(place)?.tag == tag
 
   tag_is_in_one_home(buckets, tag)
   homes_give_back_the_tag(buckets, tag)
@@ -330,7 +330,7 @@ pub proof fn entry_fits_again(
 ) {
   require original.is_valid(), fresh.has_homes_of(original)
   require original.stored_at(place) == entry, fresh.stored_at(place) is none
-  claim fresh.can_put_at(place.bucket, place.slot, entry.tag)
+  claim fresh.can_put_at(place, entry.tag)
 
   home = original.home_at(place)
   homes_stay(original, fresh, entry.tag, home)

@@ -54,14 +54,9 @@ spec fn TagTable.is_replica_of(self, original: TagTable) -> Bool {
 spec fn TagTable.stored_at(self, place: Place) -> Entry? {
   opaque
 
-  claim result
-    == if @has_place((place.bucket, place.slot)) {
-      @entry_at(place.bucket, place.slot)
-    } else {
-      none
-    }
+  claim result == if @has_place(place) { @entry_at(place) } else { none }
 
-  if not @has_place((place.bucket, place.slot)) { return none }
+  if not @has_place(place) { return none }
   if place.bucket < @buckets.count() { return @buckets.stored_at(place) }
   if place.slot < @stash.size { @stash.entry(place.slot) } else { none }
 }
@@ -84,12 +79,12 @@ spec fn TagTable.is_blank(self) -> Bool {
     and every tag: Tag { runner_in(@stash, @buckets, tag) is none }
 }
 
-spec fn TagTable.can_put_at(self, at: Size, slot: Size, tag: Tag) -> Bool {
+spec fn TagTable.can_put_at(self, place: Place, tag: Tag) -> Bool {
   runner_in(@stash, @buckets, tag) is none
-    and if at < @buckets.count() {
-      @buckets.can_put_at(at, slot, tag)
+    and if place.bucket < @buckets.count() {
+      @buckets.can_put_at(place, tag)
     } else {
-      slot == @stash.size and @stash.has_room()
+      place.slot == @stash.size and @stash.has_room()
     }
 }
 
@@ -109,36 +104,23 @@ spec fn TagTable.is_addition_to(self, was: TagTable, filled: Place, entry: Entry
     }
 }
 
-// If the snapshot is the original's, this has the original's entries before this slot, in place.
-spec fn TagTable.is_on_course(
-  self,
-  saved: Snapshot,
-  original: TagTable,
-  at: Size,
-  slot: Size,
-) -> Bool {
+// If the snapshot is the original's, this has the original's entries before this place, in their
+// slots.
+spec fn TagTable.is_on_course(self, saved: Snapshot, original: TagTable, end: Place) -> Bool {
   opaque
 
   if not original.has_snapshot(saved) { return true }
   (@slots, @seed) == (original.slots, original.seed)
-    and @is_copy_up_to(original, at, slot)
+    and @is_copy_up_to(original, end)
     and every place: Place {
-      @stored_at(place)
-        == if (place.bucket, place.slot) < (at, slot) { original.stored_at(place) } else { none }
+      @stored_at(place) == if place.is_before(end) { original.stored_at(place) } else { none }
     }
 }
 
 // If the original has an entry in this slot, it's the snapshot's next one, and won't be refused.
-spec fn TagTable.is_ready_for(
-  self,
-  saved: Snapshot,
-  original: TagTable,
-  at: Size,
-  slot: Size,
-) -> Bool {
-  if original.has_snapshot(saved)
-      and original.stored_at(Place { bucket: at, slot }) is some(entry) {
-    saved.entries.get(@size) == entry and @can_put_at(at, slot, entry.tag)
+spec fn TagTable.is_ready_for(self, saved: Snapshot, original: TagTable, place: Place) -> Bool {
+  if original.has_snapshot(saved) and original.stored_at(place) is some(entry) {
+    saved.entries.get(@size) == entry and @can_put_at(place, entry.tag)
   } else {
     true
   }
@@ -146,29 +128,22 @@ spec fn TagTable.is_ready_for(
 
 proof fn loading_starts(tags: TagTable, saved: Snapshot, original: TagTable) {
   require tags.is_blank(), tags.slots == saved.slots, tags.seed == saved.seed
-  claim tags.is_on_course(saved, original, 0, 0)
+  claim tags.is_on_course(saved, original, Place.start_of(0))
 }
 
-proof fn next_entry_fits(
-  tags: TagTable,
-  saved: Snapshot,
-  original: TagTable,
-  at: Size,
-  slot: Size,
-) {
-  require tags.is_on_course(saved, original, at, slot)
-  claim tags.is_ready_for(saved, original, at, slot)
+proof fn next_entry_fits(tags: TagTable, saved: Snapshot, original: TagTable, place: Place) {
+  require tags.is_on_course(saved, original, place)
+  claim tags.is_ready_for(saved, original, place)
 
-  place = Place { bucket: at, slot }
   if original.has_snapshot(saved) and original.stored_at(place) is some(entry) {
     prove saved.entries.get(tags.size) == entry
     prove tags.stored_at(place) is none
-    if slot > 0 {
-      previous = Place { bucket: at, slot: slot - 1 }
+    if place.slot > 0 {
+      previous = Place { ..place, slot: place.slot - 1 }
       prove tags.stored_at(previous) == original.stored_at(previous)
     }
 
-    if at < original.buckets.count() {
+    if place.bucket < original.buckets.count() {
       buckets.entry_fits_again(original.buckets, tags.buckets, place, entry)
     }
   }
@@ -179,33 +154,34 @@ proof fn slot_is_loaded(
   now: TagTable,
   saved: Snapshot,
   original: TagTable,
-  at: Size,
-  slot: Size,
+  place: Place,
 ) {
-  require at < saved.masks.size, slot < max_slots, was.is_on_course(saved, original, at, slot)
-  require if (saved.masks[at] >> slot) & 1 == 1 {
-    saved.entries.get(was.size) is some(entry)
-      and now.is_addition_to(was, Place { bucket: at, slot }, entry)
+  require place.bucket < saved.masks.size,
+    place.slot < max_slots,
+    was.is_on_course(saved, original, place)
+  require if (saved.masks[place.bucket] >> place.slot) & 1 == 1 {
+    saved.entries.get(was.size) is some(entry) and now.is_addition_to(was, place, entry)
   } else {
     identical(now, was)
   }
 
-  claim now.is_on_course(saved, original, at, slot + 1)
+  claim now.is_on_course(saved, original, place.next_slot())
 
-  next_entry_fits(was, saved, original, at, slot)
+  next_entry_fits(was, saved, original, place)
   prove every tag: Tag { original.is_stored_if_known(tag) } by {
     known_tag_is_stored(original, tag)
   }
 }
 
 proof fn bucket_is_loaded(tags: TagTable, saved: Snapshot, original: TagTable, at: Size) {
-  require at < saved.masks.size, tags.is_on_course(saved, original, at, max_slots)
-  claim tags.is_on_course(saved, original, at + 1, 0)
+  require at < saved.masks.size, tags.is_on_course(saved, original, Place.end_of(at))
+  claim tags.is_on_course(saved, original, Place.start_of(at + 1))
 
   if original.has_snapshot(saved) { buckets.counts_carry_over(original.buckets, at) }
 }
 
 proof fn loading_ends(tags: TagTable, saved: Snapshot, original: TagTable) {
-  require original.has_snapshot(saved), tags.is_on_course(saved, original, saved.masks.size, 0)
+  require original.has_snapshot(saved),
+    tags.is_on_course(saved, original, Place.start_of(saved.masks.size))
   claim tags.is_replica_of(original)
 }

@@ -1,11 +1,9 @@
 part of tagtable
 
 // No two slots, in the buckets or the stash, hold the same tag.
-pub proof fn no_tag_is_stored_twice(tags: TagTable, one: (Size, Size), other: (Size, Size)) {
+internal proof fn no_tag_is_stored_twice(tags: TagTable, one: Place, other: Place) {
   require tags.has_place(one), tags.has_place(other), one != other
-  claim if tags.entry_at(one.0, one.1) is some(entry) {
-    tags.entry_at(other.0, other.1)?.tag != entry.tag
-  }
+  claim if tags.entry_at(one) is some(entry) { tags.entry_at(other)?.tag != entry.tag }
 }
 
 // A tag only gives a runner if some slot holds that very tag.
@@ -25,40 +23,35 @@ fn TagTable.after_two_calls(self, lost: Tag, spare: Tag) -> TagTable? {
 
 spec fn TagTable.is_stored_if_known(self, tag: Tag) -> Bool {
   runner_in(@stash, @buckets, tag) is none
-    or (@place_of(tag) is some(place)
-      and @has_place(place)
-      and @entry_at(place.0, place.1)?.tag == tag)
-}
-
-spec fn TagTable.has_place(self, place: (Size, Size)) -> Bool {
-  place.0 <= @buckets.count() and place.1 < max_slots
+    or (@place_of(tag) is some(place) and @has_place(place) and @entry_at(place)?.tag == tag)
 }
 
 // The bucket and the slot where a plain search for the tag ends.
-spec fn TagTable.place_of(self, tag: Tag) -> (Size, Size)? {
-  if @stash.find(tag) is some(slot) { (@buckets.count(), slot) } else { @buckets.place_of(tag) }
+spec fn TagTable.place_of(self, tag: Tag) -> Place? {
+  if @stash.find(tag) is some(slot) {
+    Place { bucket: @buckets.count(), slot }
+  } else {
+    @buckets.place_of(tag)
+  }
 }
 
-spec fn TagTable.entries_before(self, at: Size, slot: Int) -> Int {
-  if at > @buckets.count() { return @size }
-  @buckets.entries_before(at, slot)
-    + if at == @buckets.count() { min(slot, Int(@stash.size)) } else { 0 }
+spec fn TagTable.entries_before(self, place: Place) -> Int {
+  if place.bucket > @buckets.count() { return @size }
+  @buckets.entries_before(place)
+    + if place.bucket == @buckets.count() { min(place.slot, Int(@stash.size)) } else { 0 }
 }
 
-// It has just the entries that the original has before this slot.
-spec fn TagTable.is_copy_up_to(self, original: TagTable, at: Size, slot: Size) -> Bool {
-  @size == original.entries_before(at, slot) and every tag: Tag {
-    is_copied = original.place_of(tag) is some(place) and place < (at, slot)
+// It has just the entries that the original has before this place.
+spec fn TagTable.is_copy_up_to(self, original: TagTable, end: Place) -> Bool {
+  @size == original.entries_before(end) and every tag: Tag {
+    is_copied = original.place_of(tag) is some(place) and place.is_before(end)
     runner_in(@stash, @buckets, tag)
       == if is_copied { runner_in(original.stash, original.buckets, tag) } else { none }
   }
 }
 
 // How many entries are stored before this tag's.
-spec fn TagTable.rank_of(self, tag: Tag) -> Int? {
-  (at, slot) = try @place_of(tag)
-  @entries_before(at, slot)
-}
+spec fn TagTable.rank_of(self, tag: Tag) -> Int? { @entries_before(try @place_of(tag)) }
 
 // These are just the table's entries, in the order of their slots.
 spec fn TagTable.has_in_order(self, entries: [Entry]) -> Bool {
@@ -67,10 +60,10 @@ spec fn TagTable.has_in_order(self, entries: [Entry]) -> Bool {
   }
 }
 
-// The same, for the entries before this slot.
-spec fn TagTable.is_listed_up_to(self, entries: [Entry], at: Size, slot: Size) -> Bool {
-  entries.size == @entries_before(at, slot) and @ranks_all(entries) and every tag: Tag {
-    is_passed = @place_of(tag) is some(place) and place < (at, slot)
+// The same, for the entries before this place.
+spec fn TagTable.is_listed_up_to(self, entries: [Entry], end: Place) -> Bool {
+  entries.size == @entries_before(end) and @ranks_all(entries) and every tag: Tag {
+    is_passed = @place_of(tag) is some(place) and place.is_before(end)
     if is_passed and runner_in(@stash, @buckets, tag) is not none {
       any entry in entries { entry.tag == tag }
     }

@@ -54,18 +54,18 @@ proof fn entry_is_displaced(
 
 pub proof fn known_tag_is_stored(buckets: WideBuckets, tag: u64) {
   require buckets.runner_of(tag) is not none
-  claim buckets.place_of(tag) is some((at, slot))
-    and at < buckets.list.size
-    and slot < slots_per_bucket
-    and buckets.entry_at(at, slot)?.tag == tag
+  claim buckets.place_of(tag) is some(place)
+    and place.bucket < buckets.list.size
+    and place.slot < slots_per_bucket
+    and buckets.entry_at(place)?.tag == tag
 }
 
 // The buckets that pad the list are no tag's home.
-pub proof fn padding_is_empty(buckets: WideBuckets, at: Size, slot: Size) {
-  require buckets.is_valid(), at >= buckets.placement.bucket_count()
-  claim buckets.entries_before(at, slot) == buckets.entry_count()
+pub proof fn padding_is_empty(buckets: WideBuckets, place: Place) {
+  require buckets.is_valid(), place.bucket >= buckets.placement.bucket_count()
+  claim buckets.entries_before(place) == buckets.entry_count()
 
-  prove every later in at..buckets.list.size { buckets.list[later].size == 0 } by {
+  prove every later in place.bucket..buckets.list.size { buckets.list[later].size == 0 } by {
     prove buckets.list[later].lacks(buckets.list[later].tags[0])
   }
 }
