@@ -1,12 +1,20 @@
-// Reaches a table's entries by where they are, in the buckets or the stash.
+// Reaches a table's entries by where they are.
+//
+// The stash counts as the bucket after the last, so that every entry has a Place. Only this file
+// tells the two apart by a Place. To the code that lists, rebuilds, saves or loads a table, the
+// stash is one more bucket.
 
 part of tagtable
 
+// The number of the bucket that stands for the stash.
+inline fn TagTable.stash_at(self) -> Size { @buckets.count() }
+
+inline fn TagTable.count_with_stash(self) -> Size { @stash_at() + 1 }
+
 inline fn TagTable.has_place(self, place: Place) -> Bool {
-  place.bucket <= @buckets.count() and place.slot < max_slots
+  place.bucket < @count_with_stash() and place.slot < max_slots
 }
 
-// What's stored in one slot of a bucket. The stash counts as the bucket after the last.
 inline fn TagTable.entry_at(self, place: Place) -> Entry? {
   require @has_place(place)
   claim @entries_before(place.next_slot()) == @entries_before(place) + Int(result is not none)
@@ -14,7 +22,7 @@ inline fn TagTable.entry_at(self, place: Place) -> Entry? {
     @place_of(entry.tag) == place and @get(entry.tag) == entry.runner
   }
 
-  if place.bucket < @buckets.count() { return @buckets.entry_at(place) }
+  if place.bucket < @stash_at() { return @buckets.entry_at(place) }
   proof buckets.counts_carry_over(@buckets, place.bucket)
   if place.slot < @stash.size { @stash.entry(place.slot) } else { none }
 }
@@ -26,7 +34,7 @@ fn TagTable.put_at(edit self, place: Place, entry: Entry) -> Bool {
   claim if result { @is_addition_to(old self, place, entry) }
 
   if @get(entry.tag) is not none { return false }
-  is_put = if place.bucket < @buckets.count() {
+  is_put = if place.bucket < @stash_at() {
     @buckets.put_at(place, entry)
   } else {
     @stash.push_at(place.slot, entry)
@@ -38,7 +46,8 @@ fn TagTable.put_at(edit self, place: Place, entry: Entry) -> Bool {
 
 inline fn TagTable.take_out(edit self, tag: Tag) -> Removal? {
   removal = if @stashed(tag) is some(slot) {
-    Removal { runner: @stash.remove(slot).runner, place: Place { bucket: @buckets.count(), slot } }
+    place = Place { bucket: @stash_at(), slot }
+    Removal { runner: @stash.remove(slot).runner, place }
   } else {
     try @buckets.remove(tag)
   }
@@ -53,7 +62,7 @@ fn TagTable.entries(self) -> List<Entry> {
 
   var entries = List<Entry>()
   entries.reserve(@size)
-  for at in 0..@buckets.count() + 1 {
+  for at in 0..@count_with_stash() {
     invariant @is_listed_up_to(entries, Place.start_of(at))
 
     for slot in 0..max_slots {

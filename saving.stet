@@ -5,12 +5,12 @@ part of tagtable
 fn TagTable.to_snapshot(self) -> Snapshot {
   claim @has_snapshot(result)
 
-  masks = List.filled_by(@buckets.count() + 1, at => @mask_at(at))
+  masks = List.filled_by(@count_with_stash(), at => @mask_at(at))
   Snapshot { slots: @slots, seed: @seed, entries: @entries(), masks }
 }
 
 fn TagTable.mask_at(self, at: Size) -> u8 {
-  require at <= @buckets.count()
+  require at < @count_with_stash()
   claim @has_mask(at, result)
 
   var mask: u8 = 0

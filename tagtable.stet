@@ -288,7 +288,7 @@ pub fn TagTable.rebuilt(self, capacity: Size, seed: u64) -> TagTable fails Full 
   claim if fails { @size > sure_to_fit }
 
   var fresh = TagTable(capacity, seed)
-  for at in 0..@buckets.count() + 1 {
+  for at in 0..@count_with_stash() {
     invariant 10 * capacity <= 9 * fresh.slots and fresh.is_copy_up_to(self, Place.start_of(at))
 
     for slot in 0..max_slots {

@@ -5,7 +5,7 @@ import ./snapshot { reseal }
 // Every entry in the table's memory, found without hashing.
 fn TagTable.stored(self) -> List<Entry> {
   var entries = List<Entry>()
-  for at in 0..=@buckets.count() {
+  for at in 0..@count_with_stash() {
     for slot in 0..max_slots {
       if @entry_at(Place { bucket: at, slot }) is some(entry) { entries.push(entry) }
     }

@@ -57,7 +57,7 @@ spec fn TagTable.stored_at(self, place: Place) -> Entry? {
   claim result == if @has_place(place) { @entry_at(place) } else { none }
 
   if not @has_place(place) { return none }
-  if place.bucket < @buckets.count() { return @buckets.stored_at(place) }
+  if place.bucket < @stash_at() { return @buckets.stored_at(place) }
   if place.slot < @stash.size { @stash.entry(place.slot) } else { none }
 }
 
@@ -81,7 +81,7 @@ spec fn TagTable.is_blank(self) -> Bool {
 
 spec fn TagTable.can_put_at(self, place: Place, tag: Tag) -> Bool {
   runner_in(@stash, @buckets, tag) is none
-    and if place.bucket < @buckets.count() {
+    and if place.bucket < @stash_at() {
       @buckets.can_put_at(place, tag)
     } else {
       place.slot == @stash.size and @stash.has_room()
@@ -143,7 +143,7 @@ proof fn next_entry_fits(tags: TagTable, saved: Snapshot, original: TagTable, pl
       prove tags.stored_at(previous) == original.stored_at(previous)
     }
 
-    if place.bucket < original.buckets.count() {
+    if place.bucket < original.stash_at() {
       buckets.entry_fits_again(original.buckets, tags.buckets, place, entry)
     }
   }

@@ -29,16 +29,16 @@ spec fn TagTable.is_stored_if_known(self, tag: Tag) -> Bool {
 // The bucket and the slot where a plain search for the tag ends.
 spec fn TagTable.place_of(self, tag: Tag) -> Place? {
   if @stash.find(tag) is some(slot) {
-    Place { bucket: @buckets.count(), slot }
+    Place { bucket: @stash_at(), slot }
   } else {
     @buckets.place_of(tag)
   }
 }
 
 spec fn TagTable.entries_before(self, place: Place) -> Int {
-  if place.bucket > @buckets.count() { return @size }
+  if place.bucket > @stash_at() { return @size }
   @buckets.entries_before(place)
-    + if place.bucket == @buckets.count() { min(place.slot, Int(@stash.size)) } else { 0 }
+    + if place.bucket == @stash_at() { min(place.slot, Int(@stash.size)) } else { 0 }
 }
 
 // It has just the entries that the original has before this place.
