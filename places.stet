@@ -56,25 +56,39 @@ inline fn TagTable.take_out(edit self, tag: Tag) -> Removal? {
   removal
 }
 
-// The entries in the order of their slots.
+// Visits the entries in the order of their places. An entry's rank is how many came before it,
+// which lets the visitor's invariant say how far the walk has got.
+inline fn TagTable.each_entry<E>(self, visit: fn(Int, Entry) fails E) {
+  proof every_tag_has_a_rank(self)
+  var rank = 0
+  for at in 0..@count_with_stash() {
+    invariant rank == @entries_before(Place.start_of(at))
+
+    for slot in 0..max_slots {
+      invariant rank == @entries_before(Place { bucket: at, slot })
+
+      place = Place { bucket: at, slot }
+      if @entry_at(place) is some(entry) {
+        proof entry_has_its_rank(self, place, entry)
+        visit(rank, entry)
+        rank += 1
+      }
+    }
+
+    proof buckets.counts_carry_over(@buckets, at)
+  }
+}
+
 fn TagTable.entries(self) -> List<Entry> {
   claim @has_in_order(result)
 
   var entries = List<Entry>()
   entries.reserve(@size)
-  for at in 0..@count_with_stash() {
-    invariant @is_listed_up_to(entries, Place.start_of(at))
+  @each_entry((rank, entry) => {
+    invariant @is_listed_up_to(entries, rank)
 
-    for slot in 0..max_slots {
-      invariant @is_listed_up_to(entries, Place { bucket: at, slot })
+    entries.push(entry)
+  })
 
-      prove every tag: Tag { @is_stored_if_known(tag) } by { known_tag_is_stored(self, tag) }
-      if @entry_at(Place { bucket: at, slot }) is some(entry) { entries.push(entry) }
-    }
-
-    proof buckets.counts_carry_over(@buckets, at)
-  }
-
-  prove every tag: Tag { @is_stored_if_known(tag) }
   entries
 }

@@ -288,23 +288,12 @@ pub fn TagTable.rebuilt(self, capacity: Size, seed: u64) -> TagTable fails Full 
   claim if fails { @size > sure_to_fit }
 
   var fresh = TagTable(capacity, seed)
-  for at in 0..@count_with_stash() {
-    invariant 10 * capacity <= 9 * fresh.slots and fresh.is_copy_up_to(self, Place.start_of(at))
+  @each_entry((rank, entry) => {
+    invariant 10 * capacity <= 9 * fresh.slots and fresh.has_first_of(self, rank)
 
-    for slot in 0..max_slots {
-      invariant 10 * capacity <= 9 * fresh.slots
-        and fresh.is_copy_up_to(self, Place { bucket: at, slot })
+    fresh.insert(entry.tag, entry.runner)
+  })
 
-      prove every tag: Tag { @is_stored_if_known(tag) } by { known_tag_is_stored(self, tag) }
-      if @entry_at(Place { bucket: at, slot }) is some(entry) {
-        fresh.insert(entry.tag, entry.runner)
-      }
-    }
-
-    proof buckets.counts_carry_over(@buckets, at)
-  }
-
-  prove every tag: Tag { @is_stored_if_known(tag) } by { known_tag_is_stored(self, tag) }
   fresh
 }
 
