@@ -1,9 +1,13 @@
-// Makes a tag with these homes, one even and one odd, in the smallest table. Tags whose variants
-// differ by four have the same check.
+// Makes a tag with these homes, one even and one odd, in a table of about the smallest size. Tags
+// whose variants differ by four have the same check.
 pub fn tag_between(buckets: CompactBuckets, first: Size, second: Size, variant: Size) -> u64 {
-  sum = (first + second) % min_buckets
-  key = Key { check: u32((sum << 15) + variant % 4), rest: u16(variant / 4 * 2) }
-  buckets.tag_at(Home { bucket: first, key })
+  count = buckets.list.size
+  least_check = (((first + second) % count) << 32).ceil_div(count)
+  key = Key { check: u32(least_check + variant % 4), rest: u16(variant / 4 * 2) }
+  tag = buckets.tag_at(Home { bucket: first, key })
+  home = buckets.first_home(tag)
+  expect home.bucket == first and buckets.opposite(home).bucket == second
+  tag
 }
 
 // The buckets store just what the model does, once each, and find all of it.

@@ -1,5 +1,5 @@
 import codec
-import ./compact { min_slots, tag_between }
+import ./compact { tag_between }
 import ./snapshot { reseal }
 
 // Every entry in the table's memory, found without hashing.
@@ -47,6 +47,12 @@ fn tags_at(tags: TagTable, homes: (Size, Size), count: Size) -> List<Tag> {
   }
 
   found
+}
+
+// The same, for a large table, where a search would take too long.
+fn large_tags_at(tags: TagTable, homes: (Size, Size), count: Size) -> List<Tag> {
+  :compact(large) = tags.buckets else panic("the table is large")
+  List.filled_by(count, variant => tag_between(large, homes.0, homes.1, variant))
 }
 
 test "a tag gives its latest runner, and a stray gives none" {
@@ -241,10 +247,8 @@ test "a rebuild between the two kinds of table keeps every tag" (seed: u64, worn
 }
 
 test "a large table stashes, refuses and is rebuilt as a small one is" {
-  var tags = TagTable(0), model = Map<Tag, Runner>()
-  large = compact.CompactBuckets(min_slots, seed: 0)
-  rivals = List.filled_by(18, variant => tag_between(large, 2, 5, variant))
-  (tags.buckets, tags.slots) = (:compact(large), min_slots)
+  var tags = TagTable(large_capacity), model = Map<Tag, Runner>()
+  rivals = large_tags_at(tags, (2, 5), 18)
   for at, tag in rivals { insert_in_both(edit tags, edit model, tag, u32(at)) }
   expect tags.size == 17 and tags.stash_size() == 5
 
@@ -693,12 +697,8 @@ test "a runner keeps the lost tag if the spare finds no room" {
 }
 
 test "a runner keeps the lost tag if the spare finds no room in a large table" {
-  var tags = TagTable(0)
-  large = compact.CompactBuckets(min_slots, seed: 0)
-  apart = List.filled_by(3, variant => tag_between(large, 8, 11, variant))
-  rivals = List.filled_by(18, variant => tag_between(large, 2, 5, variant))
-  (tags.buckets, tags.slots) = (:compact(large), min_slots)
-  expect_no_room_for_last(tags, apart + rivals)
+  tags = TagTable(large_capacity)
+  expect_no_room_for_last(tags, large_tags_at(tags, (8, 11), 3) + large_tags_at(tags, (2, 5), 18))
 }
 
 test "a crowded table replaces a tag just when a removal and an insertion would succeed" {
