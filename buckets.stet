@@ -5,34 +5,24 @@ import ./compact { CompactBuckets }
 import ./compact_bucket { used_slots_add_up }
 import ./placement { Placement }
 import ./scrambler { Scrambler }
+import ./sizes { SlotCount, bucket_count_for, is_compact, max_extra_slots }
 import ./types { Entry, Outcome, Place, Removal, max_slots }
 import ./wide { WideBuckets }
 
 pub type Buckets = wide(WideBuckets) | compact(CompactBuckets)
 
-pub fn Buckets.new(slots: Size, seed: u64) -> Buckets {
-  require slots > 0
+pub fn Buckets.new(slots: SlotCount, seed: u64) -> Buckets {
   claim result.is_valid() and result.entry_count() == 0
   claim every tag: u64 { result.runner_of(tag) is none }
-  claim if slots % 10 == 0 { slots <= result.usable_slots() <= slots + 10 }
-  claim result.shape() == shape_for(slots, seed) and result.count() == count_for(slots)
+  claim slots <= result.usable_slots() <= slots + max_extra_slots
+  claim result.shape() == shape_for(slots, seed) and result.count() == bucket_count_for(slots)
 
-  if slots < compact.min_slots {
-    :wide(WideBuckets(slots, seed))
+  count = bucket_count_for(slots)
+  if is_compact(slots) {
+    :compact(CompactBuckets(count, seed))
   } else {
-    :compact(CompactBuckets(slots, seed))
+    :wide(WideBuckets(count, seed))
   }
-}
-
-// How many buckets a table with this many slots has.
-pub fn count_for(slots: Size) -> Size {
-  per_bucket = if slots < compact.min_slots {
-    bucket.slots_per_bucket
-  } else {
-    compact_bucket.slots_per_bucket
-  }
-
-  2 * slots.ceil_div(2 * per_bucket)
 }
 
 pub inline fn Buckets.get(self, tag: u64) -> u32? {
@@ -160,15 +150,14 @@ pub spec fn Buckets.shape(self) -> Shape {
   }
 }
 
-pub spec fn shape_for(slots: Size, seed: u64) -> Shape {
+pub spec fn shape_for(slots: SlotCount, seed: u64) -> Shape {
   opaque
 
-  require slots > 0
-
-  if slots < compact.min_slots {
-    :wide(Placement(count_for(slots) / 2, seed))
+  count = bucket_count_for(slots)
+  if is_compact(slots) {
+    :compact(Scrambler(seed), count)
   } else {
-    :compact(Scrambler(seed), count_for(slots))
+    :wide(Placement(count / 2, seed))
   }
 }
 

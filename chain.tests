@@ -1,13 +1,13 @@
 import random
 import ./bucket { Bucket, slots_per_bucket }
-import ./compact { CompactBuckets, min_slots, tag_between }
+import ./compact { CompactBuckets, min_buckets, tag_between }
 import ./types { Entry }
 import ./wide { WideBuckets }
 
 // Fills some buckets so that the only way out of 0 and 8 is along `path`, which starts at one of
 // them. The entry that has to move is in `slot`. The others lead back, so the search meets cycles.
 fn corridor(path: [Size], slot: Int) -> WideBuckets {
-  var buckets = WideBuckets(16 * slots_per_bucket, seed: 0), tag: u64 = 0
+  var buckets = WideBuckets(16, seed: 0), tag: u64 = 0
   route = [8 - path[0]] + path
   for step in 0..route.size - 1 {
     here = route[step]
@@ -74,7 +74,7 @@ fn expect_shortest<B: Searchable>(buckets: B, homes: (Size, Size)) {
 }
 
 test "the search finds the shortest chain that there is, in a small table" (seed: u64) {
-  var buckets = WideBuckets(600, seed)
+  var buckets = WideBuckets(120, seed)
   for tag in 0..610 {
     expect_shortest(buckets, buckets.placement.homes(u64(tag)))
     _ = buckets.put(Entry { tag: u64(tag), runner: 1 })
@@ -82,7 +82,7 @@ test "the search finds the shortest chain that there is, in a small table" (seed
 }
 
 test "the search finds the shortest chain that there is, in a corner of a large table" (seed: u64) {
-  var buckets = CompactBuckets(min_slots, seed), rng = random.new(seed)
+  var buckets = CompactBuckets(min_buckets, seed), rng = random.new(seed)
   for variant in 0..730 {
     (even, odd) = (2 * rng.below(60), 2 * rng.below(60) + 1)
     (first, second) = if rng.chance(0.5) { (even, odd) } else { (odd, even) }

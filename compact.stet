@@ -14,9 +14,7 @@ import ./types { Entry, Outcome, Place, Removal, SlotsPerBucket }
 // The hashes that share a first home are consecutive. With this many buckets there are at most 2^47
 // of them, so they differ in the low 47 bits, which a key holds.
 const key_bits = 47
-const min_buckets = 1 << (64 - key_bits)
-
-pub const min_slots = min_buckets * slots_per_bucket
+pub const min_buckets = 1 << (64 - key_bits)
 
 // How many tags `get_pack` asks the memory for before it reads any of their buckets.
 const group_size = 128
@@ -30,12 +28,10 @@ pub type CompactBuckets { pub readonly scrambler: Scrambler, pub list: List<Comp
 // A bucket that a tag may be stored in, and the key that stands for the tag there.
 pub data Home { bucket: Size, key: Key }
 
-pub fn CompactBuckets.new(slots: Size, seed: u64) -> CompactBuckets {
-  require slots >= min_slots
+pub fn CompactBuckets.new(count: Size, seed: u64) -> CompactBuckets {
+  require count >= min_buckets, count % 2 == 0
   claim result.is_valid() and result.entry_count() == 0
   claim every tag: u64 { result.runner_of(tag) is none }
-
-  count = 2 * slots.ceil_div(2 * slots_per_bucket)
 
   // As in wide.stet, `filled_by` writes every page now, so that no lookup has to wait for one.
   list = List.filled_by(count, _ => CompactBucket.new())

@@ -24,7 +24,7 @@ fn expect_same(buckets: CompactBuckets, model: Map<u64, u32>) {
 }
 
 test "a tag has two different homes, and either gives back the whole tag" (seed: u64, tags: [u64]) {
-  buckets = CompactBuckets(min_slots + each(0, 1, 100_000), seed)
+  buckets = CompactBuckets(min_buckets + each(0, 2, 16_668), seed)
 
   // The last two have the lowest and the highest hash.
   for tag in tags + [buckets.scrambler.tag(0), buckets.scrambler.tag(u64.max_value())] {
@@ -36,7 +36,7 @@ test "a tag has two different homes, and either gives back the whole tag" (seed:
 }
 
 test "a stray isn't taken for a tag whose hash differs in one bit" {
-  var buckets = CompactBuckets(min_slots + each(0, 1), seed: 0)
+  var buckets = CompactBuckets(min_buckets + each(0, 2), seed: 0)
   hash = each(0, 0x1234_5678_9abc_def0, u64.max_value())
   expect buckets.put(Entry { tag: buckets.scrambler.tag(hash), runner: 1 }) is :added
   for bit in 0..64 {
@@ -45,7 +45,7 @@ test "a stray isn't taken for a tag whose hash differs in one bit" {
 }
 
 test "tags that differ only in which home is their first are told apart" {
-  var buckets = CompactBuckets(min_slots, seed: 0), model = Map<u64, u32>()
+  var buckets = CompactBuckets(min_buckets, seed: 0), model = Map<u64, u32>()
   for variant in 0..12 {
     put_in_both(edit buckets, edit model, tag_between(buckets, 2, 5, variant), 1)
   }
@@ -60,7 +60,7 @@ test "tags that differ only in which home is their first are told apart" {
 }
 
 test "a lookup ignores every bucket but the tag's homes" (tag: u64) {
-  var buckets = CompactBuckets(min_slots, seed: 0), decoy = CompactBucket.new()
+  var buckets = CompactBuckets(min_buckets, seed: 0), decoy = CompactBucket.new()
   first = buckets.first_home(tag)
   second = buckets.opposite(first)
   decoy.push(first.key, 1)
@@ -76,7 +76,7 @@ test "a lookup ignores every bucket but the tag's homes" (tag: u64) {
 }
 
 test "a chain has up to four moves, and each moved tag is still found" {
-  var buckets = CompactBuckets(min_slots, seed: 0), model = Map<u64, u32>()
+  var buckets = CompactBuckets(min_buckets, seed: 0), model = Map<u64, u32>()
   length = each(1..=5)
 
   // Each bucket of the path is filled with tags whose other home is the next one.
@@ -95,7 +95,7 @@ test "a chain has up to four moves, and each moved tag is still found" {
 }
 
 test "a pack of any size gets each tag's runner, and none for each stray" {
-  var buckets = CompactBuckets(min_slots, seed: 0), model = Map<u64, u32>()
+  var buckets = CompactBuckets(min_buckets, seed: 0), model = Map<u64, u32>()
   rivals = List.filled_by(20, variant => tag_between(buckets, 2, 5, variant))
   for at, tag in rivals { put_in_both(edit buckets, edit model, tag, u32(at)) }
 
@@ -107,7 +107,7 @@ test "a pack of any size gets each tag's runner, and none for each stray" {
 }
 
 test "a tag can be put in any unused slot of either home, and nowhere else" {
-  var buckets = CompactBuckets(min_slots, seed: 0)
+  var buckets = CompactBuckets(min_buckets, seed: 0)
   (at, slot) = (each(2, 5), each(0..slots_per_bucket))
   entry = Entry { tag: tag_between(buckets, 2, 5, 0), runner: 1 }
   expect not buckets.put_at(Place { bucket: 3, slot }, entry)
@@ -135,7 +135,7 @@ type CrowdMember = Int where 0 <= it < crowd_size
 type Step = put(CrowdMember, u32) | put_run(CrowdMember, u32) | remove(CrowdMember)
 
 test "crowded buckets behave like a Map" (seed: u64, steps: List<Step>) {
-  var buckets = CompactBuckets(min_slots, seed), model = Map<u64, u32>()
+  var buckets = CompactBuckets(min_buckets, seed), model = Map<u64, u32>()
   crowd = List.filled_by(crowd_size, at => {
     first = at % 6
     tag_between(buckets, far_apart(first), far_apart((first + 1 + at / 6 % 3 * 2) % 6), at / 18)

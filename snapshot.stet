@@ -7,13 +7,13 @@
 part proofs/snapshot
 
 import crc
-import ./buckets
+import ./sizes { SlotCount }
 import ./types { Entry }
 
 // The entries are in the order of their slots. Each bucket has a mask with a bit for each slot
 // that's used, and the stash's mask comes last.
-pub data Snapshot { slots: Size, seed: u64, entries: List<Entry>, masks: List<u8> }
-  where slots >= 10, slots % 10 == 0, masks.size == buckets.count_for(slots) + 1
+pub data Snapshot { slots: SlotCount, seed: u64, entries: List<Entry>, masks: List<u8> }
+  where masks.size == mask_count_for(slots)
 
 // Why some bytes couldn't be loaded. It's the first of these that applies.
 pub type LoadError = not_a_saved_table | unknown_version(u32) | damaged
@@ -79,17 +79,18 @@ pub fn Snapshot.decode(bytes: [u8]) -> Snapshot fails LoadError {
   end = bytes.size - checksum_size
   if end < entries_at or bytes.load_le32(end) != crc.crc32(0, bytes[..end]) { fail :damaged }
 
-  slots = Size.of(bytes.load_le64(slots_at)) else fail :damaged
+  slots = SlotCount.of(bytes.load_le64(slots_at)) else fail :damaged
   size = Size.of(bytes.load_le64(size_at)) else fail :damaged
-  if slots < 10 or slots % 10 != 0 { fail :damaged }
 
   // Every bucket takes a byte, so a few bytes can't ask for a huge table.
   masks_at = entries_at + entry_size * size
-  if end - masks_at != buckets.count_for(slots) + 1 { fail :damaged }
+  if end - masks_at != mask_count_for(slots) { fail :damaged }
 
   entries = List.filled_by(size, index => read_entry(bytes, entries_at + entry_size * index))
   Snapshot { slots, seed: bytes.load_le64(seed_at), entries, masks: bytes[masks_at..end] }
 }
+
+fn mask_count_for(slots: SlotCount) -> Size { sizes.bucket_count_for(slots) + 1 }
 
 fn read_entry(bytes: [u8], at: Size) -> Entry {
   require at + entry_size <= bytes.size

@@ -12,6 +12,7 @@ part stash, places, saving, proofs/tagtable, proofs/start_list, proofs/loading
 import ./bucket { Bucket }
 import ./buckets { Buckets }
 import ./compact_bucket { CompactBucket }
+import ./sizes { SlotCount }
 import ./snapshot { Snapshot }
 import ./types { Entry, Place, Removal, max_slots }
 
@@ -21,8 +22,8 @@ pub type Runner = u32
 // One line of a start list or a listing, written `Row { tag, runner }`.
 pub type Row = Entry
 
-// A list has no more items than this, and a table for so many tags would take petabytes.
-pub const max_capacity = 1 << 48
+// The largest capacity that a table may be given, which is 2^48.
+pub const max_capacity = sizes.max_capacity
 
 // Two buckets and the stash hold this many tags, however unlucky their hashes are.
 const sure_to_fit = 15
@@ -31,7 +32,7 @@ const sure_to_fit = 15
 pub type TagTable {
   buckets: Buckets,
   stash: Bucket,
-  slots: Size,
+  slots: SlotCount,
   seed: u64,
   pub readonly size: Size,
 }
@@ -40,11 +41,11 @@ pub type TagTable {
   claim @size == @buckets.entry_count() + @stash.size
 
   // The slots that it counts are really there.
-  claim @slots <= @buckets.usable_slots() <= @slots + 10
+  claim @slots <= @buckets.usable_slots() <= @slots + sizes.max_extra_slots
 
   // Those and the seed are enough to make the same buckets again.
-  claim @slots >= 10 and @slots % 10 == 0 and @buckets.shape() == buckets.shape_for(@slots, @seed)
-  claim @buckets.count() == buckets.count_for(@slots)
+  claim @buckets.shape() == buckets.shape_for(@slots, @seed)
+  claim @buckets.count() == sizes.bucket_count_for(@slots)
 
 // There was no room for a new tag.
 pub data Full { tag: Tag }
@@ -86,13 +87,12 @@ pub fn TagTable.new(capacity: Size, seed: u64 = 0) -> TagTable {
   require capacity <= max_capacity
   claim never panics
   claim result.size == 0 and every tag: Tag { result.get(tag) is none }
-  claim 10 * capacity <= 9 * result.slot_count()
+  claim result.is_sized_for(capacity)
 
-  TagTable.with_slots(10 * max(capacity.ceil_div(9), 1), seed)
+  TagTable.with_slots(sizes.slots_for(capacity), seed)
 }
 
-fn TagTable.with_slots(slots: Size, seed: u64) -> TagTable {
-  require slots >= 10, slots % 10 == 0
+fn TagTable.with_slots(slots: SlotCount, seed: u64) -> TagTable {
   claim result.is_blank()
 
   TagTable { buckets: Buckets(slots, seed), stash: Bucket.new(), slots, seed, size: 0 }
@@ -105,9 +105,7 @@ pub fn TagTable.from_start_list(rows: [Row], capacity: Size, seed: u64 = 0) -> T
   require capacity <= max_capacity
   claim never panics
   claim terminates
-  claim if succeeds {
-    result.holds_just(rows) and 10 * capacity <= 9 * result.slot_count()
-  }
+  claim if succeeds { result.holds_just(rows) and result.is_sized_for(capacity) }
 
   claim if fails Conflict(conflict) { conflict.is_first_in(rows) }
   claim if fails Full(full) {
@@ -118,7 +116,7 @@ pub fn TagTable.from_start_list(rows: [Row], capacity: Size, seed: u64 = 0) -> T
 
   var tags = TagTable(capacity, seed)
   for at, row in rows {
-    invariant tags.holds_just(rows[..at]) and tags.size <= at and 10 * capacity <= 9 * tags.slots
+    invariant tags.holds_just(rows[..at]) and tags.size <= at and tags.is_sized_for(capacity)
 
     if tags.get(row.tag) is some(runner) and runner != row.runner {
       first_row = rows.find_where(other => other.tag == row.tag) else panic("this row has the tag")
@@ -284,12 +282,12 @@ pub fn TagTable.rebuilt(self, capacity: Size, seed: u64) -> TagTable fails Full 
     result.size == @size and every tag: Tag { result.get(tag) == @get(tag) }
   }
 
-  claim if succeeds { 10 * capacity <= 9 * result.slot_count() }
+  claim if succeeds { result.is_sized_for(capacity) }
   claim if fails { @size > sure_to_fit }
 
   var fresh = TagTable(capacity, seed)
   @each_entry((rank, entry) => {
-    invariant 10 * capacity <= 9 * fresh.slots and fresh.has_first_of(self, rank)
+    invariant fresh.is_sized_for(capacity) and fresh.has_first_of(self, rank)
 
     fresh.insert(entry.tag, entry.runner)
   })
@@ -329,3 +327,7 @@ pub fn TagTable.load(bytes: [u8]) -> TagTable fails LoadError {
 spec fn runner_in(stash: Bucket, buckets: Buckets, tag: Tag) -> Runner? {
   stash.runner_of(tag) else buckets.runner_of(tag)
 }
+
+// This many tags would fill at most nine-tenths of its slots. The numbers are SPEC.md's, and aren't
+// taken from sizes.stet, which they check.
+spec fn TagTable.is_sized_for(self, capacity: Size) -> Bool { 10 * capacity <= 9 * @slot_count() }

@@ -20,17 +20,17 @@ const min_list_size = 32
 pub type WideBuckets { pub placement: Placement, pub list: List<Bucket> }
   where list.size == max(placement.bucket_count(), min_list_size)
 
-pub fn WideBuckets.new(slots: Size, seed: u64) -> WideBuckets {
-  require 1 <= slots <= 2 * slots_per_bucket * max_half
+pub fn WideBuckets.new(count: Size, seed: u64) -> WideBuckets {
+  require 2 <= count <= 2 * max_half, count % 2 == 0
   claim result.is_valid() and result.entry_count() == 0
   claim every tag: u64 { result.runner_of(tag) is none }
 
-  placement = Placement(half: slots.ceil_div(2 * slots_per_bucket), seed)
-  count = max(placement.bucket_count(), min_list_size)
+  placement = Placement(half: count / 2, seed)
+  padded_count = max(count, min_list_size)
 
   // `List.filled` wouldn't write these zeros, and a lookup would then wait for the system to supply
   // their pages. test/paging.sh checks that none does.
-  WideBuckets { placement, list: List.filled_by(count, _ => Bucket.new()) }
+  WideBuckets { placement, list: List.filled_by(padded_count, _ => Bucket.new()) }
 }
 
 pub inline fn WideBuckets.get(self, tag: u64) -> u32? {

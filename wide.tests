@@ -1,5 +1,5 @@
 test "a lookup ignores every bucket but the tag's homes" (tag: u64, seed: u64) {
-  var buckets = WideBuckets(50, seed)
+  var buckets = WideBuckets(10, seed)
   (first, second) = buckets.placement.homes(tag)
   for at in 0..buckets.list.size {
     if at != first and at != second { buckets.list[at].push(Entry { tag, runner: 1 }) }
@@ -9,7 +9,7 @@ test "a lookup ignores every bucket but the tag's homes" (tag: u64, seed: u64) {
 }
 
 test "the fast lookups agree with the plain one" (seed: u64, stored: [u64], strays: [u64]) {
-  var buckets = WideBuckets(each(10, 60), seed)
+  var buckets = WideBuckets(each(2, 12), seed)
   for at, tag in stored { _ = buckets.put(Entry { tag, runner: u32(at) }) }
   for tag in stored.first_items(2) { _ = buckets.remove(tag) }
 
@@ -23,7 +23,7 @@ test "the fast lookups agree with the plain one" (seed: u64, stored: [u64], stra
 }
 
 test "a tag can be put in the next slot of either home, and nowhere else" (tag: u64, seed: u64) {
-  empty = WideBuckets(20, seed)
+  empty = WideBuckets(4, seed)
   (first, second) = empty.placement.homes(tag)
   for at in 0..4 {
     for slot in 0..=slots_per_bucket {
