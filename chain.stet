@@ -10,9 +10,12 @@ import ./types { Place, SlotsPerBucket, max_slots }
 const max_moves = 4
 
 // The search is over a tree of full buckets. Its two roots are the new tag's homes, and a node's
-// children are the other homes of its entries. This counts its first `max_moves` levels.
+// children are the other homes of its entries.
 const root_count = 2
-const max_nodes = 2 + 12 + 72 + 432
+
+// This is `tree_size(max_slots)`, but an array's size can't come from a call. That function's claim
+// fails if the two ever differ.
+const max_nodes = 518
 
 // What the search has to know about a list of buckets.
 pub trait Searchable {
@@ -65,7 +68,13 @@ internal fn find<B: Searchable>(buckets: B, homes: (Size, Size)) -> Chain? {
 }
 
 // How many nodes are in the tree's first `max_moves` levels.
-fn tree_size(slots: SlotsPerBucket) -> Size { root_count * (1 + slots * (1 + slots * (1 + slots))) }
+fn tree_size(slots: SlotsPerBucket) -> Size {
+  claim result <= max_nodes and (result == max_nodes) == (slots == max_slots)
+
+  var nodes = 0
+  for _ in 0..max_moves { nodes = root_count + slots * nodes }
+  nodes
+}
 
 // Searches as far as the tree has room for. It's stored level by level, as a heap is, so a node
 // needs no link to its parent.
