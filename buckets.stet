@@ -5,7 +5,7 @@ import ./compact { CompactBuckets }
 import ./compact_bucket { used_slots_add_up }
 import ./placement { Placement }
 import ./scrambler { Scrambler }
-import ./sizes { SlotCount, bucket_count_for, is_compact, max_extra_slots }
+import ./sizes { SlotCount, unpadded_count_for, is_compact, max_extra_slots }
 import ./types { Entry, Outcome, Place, Removal, max_slots }
 import ./wide { WideBuckets }
 
@@ -15,9 +15,10 @@ pub fn Buckets.new(slots: SlotCount, seed: u64) -> Buckets {
   claim result.is_valid() and result.entry_count() == 0
   claim every tag: u64 { result.runner_of(tag) is none }
   claim slots <= result.usable_slots() <= slots + max_extra_slots
-  claim result.shape() == shape_for(slots, seed) and result.count() == bucket_count_for(slots)
+  claim result.shape() == shape_for(slots, seed)
+    and result.unpadded_count() == unpadded_count_for(slots)
 
-  count = bucket_count_for(slots)
+  count = unpadded_count_for(slots)
   if is_compact(slots) {
     :compact(CompactBuckets(count, seed))
   } else {
@@ -53,7 +54,7 @@ pub inline fn Buckets.put(edit self, entry: Entry) -> Outcome {
 // Stores a new tag in just this slot. Returns false if the bucket isn't one of the tag's homes, or
 // can't use that slot next.
 pub fn Buckets.put_at(edit self, place: Place, entry: Entry) -> Bool {
-  require place.bucket < @count(), place.slot < max_slots
+  require place.bucket < @unpadded_count(), place.slot < max_slots
 
   match edit self {
     :wide(buckets) => buckets.put_at(place, entry)
@@ -90,16 +91,16 @@ fn Buckets.can_put_back(self, place: Place) -> Bool {
   }
 }
 
-// It leaves out the empty buckets that pad a tiny table's list.
-pub fn Buckets.count(self) -> Size {
+// How many buckets there are, apart from the empty ones that pad a tiny table's list.
+pub fn Buckets.unpadded_count(self) -> Size {
   match self {
-    :wide(buckets) => buckets.placement.bucket_count()
+    :wide(buckets) => buckets.placement.unpadded_count()
     :compact(buckets) => buckets.list.size
   }
 }
 
 pub inline fn Buckets.entry_at(self, place: Place) -> Entry? {
-  require place.bucket < @count(), place.slot < max_slots
+  require place.bucket < @unpadded_count(), place.slot < max_slots
 
   match self {
     :wide(buckets) => buckets.entry_at(place)
@@ -135,7 +136,7 @@ pub spec fn Buckets.usable_slots(self) -> Int {
   opaque
 
   match self {
-    :wide(buckets) => buckets.placement.bucket_count() * bucket.slots_per_bucket
+    :wide(buckets) => buckets.placement.unpadded_count() * bucket.slots_per_bucket
     :compact(buckets) => buckets.list.size * compact_bucket.slots_per_bucket
   }
 }
@@ -153,7 +154,7 @@ pub spec fn Buckets.shape(self) -> Shape {
 pub spec fn shape_for(slots: SlotCount, seed: u64) -> Shape {
   opaque
 
-  count = bucket_count_for(slots)
+  count = unpadded_count_for(slots)
   if is_compact(slots) {
     :compact(Scrambler(seed), count)
   } else {
@@ -176,7 +177,9 @@ pub spec fn Buckets.runner_of(self, tag: u64) -> u32? {
 }
 
 pub spec fn Buckets.stored_at(self, place: Place) -> Entry? {
-  claim if place.bucket < @count() and place.slot < max_slots { result == @entry_at(place) }
+  claim if place.bucket < @unpadded_count() and place.slot < max_slots {
+    result == @entry_at(place)
+  }
 
   match self {
     :wide(buckets) => buckets.stored_at(place)
@@ -210,7 +213,7 @@ pub spec fn Buckets.is_removal_from(self, was: Buckets, place: Place, entry: Ent
 pub proof fn known_tag_is_stored(either: Buckets, tag: u64) {
   require either.runner_of(tag) is not none
   claim either.place_of(tag) is some(place)
-    and place.bucket < either.count()
+    and place.bucket < either.unpadded_count()
     and place.slot < max_slots
     and either.entry_at(place)?.tag == tag
 
@@ -219,15 +222,15 @@ pub proof fn known_tag_is_stored(either: Buckets, tag: u64) {
 }
 
 pub proof fn counts_carry_over(either: Buckets, at: Size) {
-  require either.is_valid(), at <= either.count()
+  require either.is_valid(), at <= either.unpadded_count()
   claim either.entries_before(Place.end_of(at)) == either.entries_before(Place.start_of(at + 1))
-  claim if at == either.count() {
+  claim if at == either.unpadded_count() {
     every slot in 0..=max_slots {
       either.entries_before(Place { bucket: at, slot }) == either.entry_count()
     }
   }
 
-  if either is :wide(buckets) and at == either.count() {
+  if either is :wide(buckets) and at == either.unpadded_count() {
     prove every slot in 0..=max_slots {
       buckets.entries_before(Place { bucket: at, slot }) == buckets.entry_count()
     } by {

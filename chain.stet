@@ -19,20 +19,21 @@ const max_nodes = 518
 
 // What the search has to know about a list of buckets.
 pub trait Searchable {
-  bucket_count(self) -> Size
+  // It includes the empty buckets that pad a tiny table's list.
+  padded_count(self) -> Size
   slots_per_bucket(self) -> SlotsPerBucket
 
   has_room(self, at: Size) -> Bool
-    require at < @bucket_count()
+    require at < @padded_count()
     claim result == not @is_full(at)
 
   prefetch(self, at: Size)
-    require at < @bucket_count()
+    require at < @padded_count()
 
   // Where the entry at this place would go if it were moved.
   other_home(self, place: Place) -> Size
-    require place.bucket < @bucket_count(), place.slot < @slots_per_bucket()
-    claim result < @bucket_count()
+    require place.bucket < @padded_count(), place.slot < @slots_per_bucket()
+    claim result < @padded_count()
     claim result == @destination(place)
 
   // The same answers for contracts and claims to use, which are defined for any numbers.
@@ -159,7 +160,7 @@ pub spec fn Chain.bucket(self, step: Int) -> Int {
 
 // Each move takes an entry from a full bucket to its other home, and no bucket comes up twice.
 pub spec fn Chain.is_sound<B: Searchable>(self, buckets: B) -> Bool {
-  @end < buckets.bucket_count() and not buckets.is_full(@end) and every step in 0..@size {
+  @end < buckets.padded_count() and not buckets.is_full(@end) and every step in 0..@size {
     from = @moves[step]
     buckets.is_full(from.bucket)
       and from.slot < buckets.slots_per_bucket()

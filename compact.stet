@@ -299,7 +299,7 @@ pub inline fn CompactBuckets.entry_at(self, place: Place) -> Entry? {
 }
 
 pub CompactBuckets is Searchable {
-  fn bucket_count(self) -> Size { @list.size }
+  fn padded_count(self) -> Size { @list.size }
   fn slots_per_bucket(self) -> SlotsPerBucket { slots_per_bucket }
   fn has_room(self, at: Size) -> Bool { @list[at].has_room() }
   fn prefetch(self, at: Size) { @list[at].prefetch() }

@@ -14,7 +14,7 @@ pub fn Placement.new(half: Half, seed: u64) -> Placement {
   Placement { half, scrambler: Scrambler(seed) }
 }
 
-pub fn Placement.bucket_count(self) -> Size { 2 * @half }
+pub fn Placement.unpadded_count(self) -> Size { 2 * @half }
 
 pub fn Placement.homes(self, tag: u64) -> (Size, Size) {
   claim result.0 < @half <= result.1 < 2 * @half

@@ -7,7 +7,7 @@
 part of tagtable
 
 // The number of the bucket that stands for the stash.
-inline fn TagTable.stash_at(self) -> Size { @buckets.count() }
+inline fn TagTable.stash_at(self) -> Size { @buckets.unpadded_count() }
 
 inline fn TagTable.count_with_stash(self) -> Size { @stash_at() + 1 }
 

@@ -29,8 +29,9 @@ pub fn is_compact(slots: SlotCount) -> Bool {
   slots >= compact.min_buckets * compact_bucket.slots_per_bucket
 }
 
-// Buckets come in pairs. This leaves out the empty ones that pad a tiny table's list.
-pub fn bucket_count_for(slots: SlotCount) -> Size {
+// How many buckets have these slots. They come in pairs, and this leaves out the empty ones that
+// pad a tiny table's list.
+pub fn unpadded_count_for(slots: SlotCount) -> Size {
   per_bucket = if is_compact(slots) {
     compact_bucket.slots_per_bucket
   } else {

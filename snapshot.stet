@@ -90,7 +90,7 @@ pub fn Snapshot.decode(bytes: [u8]) -> Snapshot fails LoadError {
   Snapshot { slots, seed: bytes.load_le64(seed_at), entries, masks: bytes[masks_at..end] }
 }
 
-fn mask_count_for(slots: SlotCount) -> Size { sizes.bucket_count_for(slots) + 1 }
+fn mask_count_for(slots: SlotCount) -> Size { sizes.unpadded_count_for(slots) + 1 }
 
 fn read_entry(bytes: [u8], at: Size) -> Entry {
   require at + entry_size <= bytes.size

@@ -45,7 +45,7 @@ pub type TagTable {
 
   // Those and the seed are enough to make the same buckets again.
   claim @buckets.shape() == buckets.shape_for(@slots, @seed)
-  claim @buckets.count() == sizes.bucket_count_for(@slots)
+  claim @buckets.unpadded_count() == sizes.unpadded_count_for(@slots)
 
 // There was no room for a new tag.
 pub data Full { tag: Tag }

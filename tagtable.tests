@@ -12,7 +12,7 @@ fn TagTable.stored(self) -> List<Entry> {
   }
 
   if @buckets is :wide(small) {
-    for padding in small.list[@buckets.count()..] {
+    for padding in small.list[@buckets.unpadded_count()..] {
       for slot in 0..padding.size { entries.push(padding.entry(slot)) }
     }
   }
@@ -232,7 +232,7 @@ test "a large table has as many slots as a small one would" {
 test "a table really has the slots that it counts, and a large one at most ten more" {
   tags = TagTable(each(0, 1, 10, 45, 900, large_capacity - 1, large_capacity, 1_000_003))
   match tags.buckets {
-    :wide(small) => expect small.placement.bucket_count() * 5 == tags.slot_count()
+    :wide(small) => expect small.placement.unpadded_count() * 5 == tags.slot_count()
     :compact(large) => expect 0 <= large.list.size * 6 - tags.slot_count() <= 10
   }
 }

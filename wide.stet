@@ -18,7 +18,7 @@ const lanes = 8
 const min_list_size = 32
 
 pub type WideBuckets { pub placement: Placement, pub list: List<Bucket> }
-  where list.size == max(placement.bucket_count(), min_list_size)
+  where list.size == max(placement.unpadded_count(), min_list_size)
 
 pub fn WideBuckets.new(count: Size, seed: u64) -> WideBuckets {
   require 2 <= count <= 2 * max_half, count % 2 == 0
@@ -203,7 +203,7 @@ pub inline fn WideBuckets.entry_at(self, place: Place) -> Entry? {
 }
 
 pub WideBuckets is Searchable {
-  fn bucket_count(self) -> Size { @list.size }
+  fn padded_count(self) -> Size { @list.size }
   fn slots_per_bucket(self) -> SlotsPerBucket { slots_per_bucket }
   fn has_room(self, at: Size) -> Bool { @list[at].has_room() }
   fn prefetch(self, at: Size) { @list.prefetch(at) }

@@ -62,7 +62,7 @@ pub proof fn known_tag_is_stored(buckets: WideBuckets, tag: u64) {
 
 // The buckets that pad the list are no tag's home.
 pub proof fn padding_is_empty(buckets: WideBuckets, place: Place) {
-  require buckets.is_valid(), place.bucket >= buckets.placement.bucket_count()
+  require buckets.is_valid(), place.bucket >= buckets.placement.unpadded_count()
   claim buckets.entries_before(place) == buckets.entry_count()
 
   prove every later in place.bucket..buckets.list.size { buckets.list[later].size == 0 } by {
