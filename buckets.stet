@@ -77,17 +77,15 @@ pub fn Buckets.put_back(edit self, place: Place, entry: Entry) {
   }
 
   match edit self {
-    :wide(buckets) => buckets.list[place.bucket].put_back(place.slot, entry)
-    :compact(buckets) => buckets.list[place.bucket].put_back(place.slot)
+    :wide(buckets) => buckets.put_back(place, entry)
+    :compact(buckets) => buckets.put_back(place)
   }
 }
 
 fn Buckets.can_put_back(self, place: Place) -> Bool {
   match self {
-    :wide(buckets) =>
-      buckets.list.get(place.bucket) is some(one) and one.has_room() and place.slot <= one.size
-    :compact(buckets) =>
-      place.bucket < buckets.list.size and place.slot < compact_bucket.slots_per_bucket
+    :wide(buckets) => buckets.can_put_back(place)
+    :compact(buckets) => buckets.can_put_back(place)
   }
 }
 

@@ -283,6 +283,20 @@ pub inline fn CompactBuckets.remove(edit self, tag: u64) -> Removal? {
   Removal { runner, place }
 }
 
+// Undoes `remove`. It needs no entry, since that's still in its slot.
+pub fn CompactBuckets.put_back(edit self, place: Place) {
+  require @can_put_back(place)
+  claim every was: CompactBuckets {
+    if (old self).is_removal_from(was, place) { identical(self, was) }
+  }
+
+  @list[place.bucket].put_back(place.slot)
+}
+
+pub fn CompactBuckets.can_put_back(self, place: Place) -> Bool {
+  place.bucket < @list.size and place.slot < slots_per_bucket
+}
+
 pub inline fn CompactBuckets.entry_at(self, place: Place) -> Entry? {
   require place.bucket < @list.size, place.slot < slots_per_bucket
   claim @entries_before(place.next_slot()) == @entries_before(place) + Int(result is not none)

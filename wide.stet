@@ -17,7 +17,7 @@ const lanes = 8
 // Spare capacity wouldn't do, since a copy needn't keep it. test/alignment.py checks the result.
 const min_list_size = 32
 
-pub type WideBuckets { pub placement: Placement, pub list: List<Bucket> }
+pub type WideBuckets { pub readonly placement: Placement, pub list: List<Bucket> }
   where list.size == max(placement.unpadded_count(), min_list_size)
 
 pub fn WideBuckets.new(count: Size, seed: u64) -> WideBuckets {
@@ -188,6 +188,20 @@ pub inline fn WideBuckets.remove(edit self, tag: u64) -> Removal? {
 
   place = try @find(tag, @placement.homes(tag))
   Removal { runner: @list[place.bucket].remove(place.slot).runner, place }
+}
+
+// Undoes `remove`.
+pub fn WideBuckets.put_back(edit self, place: Place, entry: Entry) {
+  require @can_put_back(place)
+  claim every was: WideBuckets {
+    if (old self).is_removal_from(was, place, entry) { identical(self, was) }
+  }
+
+  @list[place.bucket].put_back(place.slot, entry)
+}
+
+pub fn WideBuckets.can_put_back(self, place: Place) -> Bool {
+  @list.get(place.bucket) is some(one) and one.has_room() and place.slot <= one.size
 }
 
 pub inline fn WideBuckets.entry_at(self, place: Place) -> Entry? {
