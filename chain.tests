@@ -36,7 +36,8 @@ test "the shortest chain is found, and moves each entry to its other home" {
   moves = find(buckets, (0, 8)) else panic("there's a chain")
   expect moves.size == length and moves.end == path[length]
 
-  newcomer = Entry { tag: u64.max_value(), runner: 7 }
+  var newcomer = Entry { tag: u64.max_value(), runner: 7 }
+  while buckets.placement.homes(newcomer.tag) != (0, 8) { newcomer.tag -= 1 }
   expect buckets.put_by_chain(newcomer, (0, 8))
   expect sorted_entries(buckets.list) == before + [newcomer]
   expect buckets.list[path[0]].matches(newcomer.tag) != 0

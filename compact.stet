@@ -200,19 +200,23 @@ pub inline fn CompactBuckets.put(edit self, entry: Entry) -> Outcome {
   @put_anywhere(first, entry.runner)
 }
 
+// This and `put_by_chain` are given a tag as its first home, which saves hashing it again.
+//
+// Not every Home is some tag's first, so their claims have `is_first_home` as a condition. It isn't
+// a `require`, since a build would test that by undoing the hash on every call. Nor can it be a
+// `proved require`, which would stop the release of an importer that says `must not panic`.
 fn CompactBuckets.put_anywhere(edit self, first: Home, runner: u32) -> Outcome {
   spec was = old self
   spec tag = was.tag_at(first)
-  spec is_sound = was.is_valid() and first == was.first_home(tag)
 
   require first.bucket < @list.size
   claim never panics
-  claim if first == was.first_home(tag) { @is_result_of_put(was, Entry { tag, runner }, result) }
+  claim if was.is_first_home(first) { @is_result_of_put(was, Entry { tag, runner }, result) }
 
   proof tag_is_in_one_home(self, tag)
   if @find(first) is some(place) {
     @list[place.bucket].set_runner(place.slot, runner)
-    proof if is_sound {
+    proof if was.is_valid() and was.is_first_home(first) {
       slot_is_changed(was.list[place.bucket], @list[place.bucket], place.slot)
       tag_is_updated(was, self, tag, was.home_at(place), runner)
     }
@@ -223,11 +227,15 @@ fn CompactBuckets.put_anywhere(edit self, first: Home, runner: u32) -> Outcome {
   second = @opposite(first)
   if @list[first.bucket].has_room() {
     @list[first.bucket].push(first.key, runner)
-    proof if is_sound { tag_is_updated(was, self, tag, first, runner) }
+    proof if was.is_valid() and was.is_first_home(first) {
+      tag_is_updated(was, self, tag, first, runner)
+    }
   } else if @list[second.bucket].has_room() {
     @list[first.bucket].mark(first.key)
     @list[second.bucket].push(second.key, runner)
-    proof if is_sound { tag_is_updated(was, self, tag, second, runner) }
+    proof if was.is_valid() and was.is_first_home(first) {
+      tag_is_updated(was, self, tag, second, runner)
+    }
   } else if not @put_by_chain(first, second.bucket, runner) {
     return :no_room
   }
@@ -335,19 +343,18 @@ pub CompactBuckets is Searchable {
 }
 
 // Stores a tag whose homes are both full, by moving others aside. Returns false if it can't.
+// The caller has just worked out `second`, and passes it to save doing that again.
 fn CompactBuckets.put_by_chain(edit self, first: Home, second: Size, runner: u32) -> Bool {
   spec was = old self
   spec tag = was.tag_at(first)
-  spec is_new = was.is_valid()
-    and was.runner_of(tag) is none
-    and first == was.first_home(tag)
-    and second == was.opposite(first).bucket
+  spec is_home_of_new_tag =
+    was.is_valid() and was.is_first_home(first) and was.runner_of(tag) is none
 
-  require not @list[first.bucket].has_room(), not @list[second].has_room()
+  require @is_full(first.bucket), @is_full(second), second == @opposite(first).bucket
   claim never panics
   claim @entry_count() == was.entry_count() + Int(result)
   claim if not result { identical(self, was) }
-  claim if result and is_new { @is_valid() and @is_update_of(was, tag, runner) }
+  claim if result and is_home_of_new_tag { @is_valid() and @is_update_of(was, tag, runner) }
 
   found = chain.find(self, (first.bucket, second)) else return false
   var key = first.key, carried = runner
@@ -357,7 +364,7 @@ fn CompactBuckets.put_by_chain(edit self, first: Home, second: Size, runner: u32
     key = key.moved()
   }
 
-  proof if is_new { tag_is_updated(was, self, tag, first, none) }
+  proof if is_home_of_new_tag { tag_is_updated(was, self, tag, first, none) }
 
   for step, place in reverse found.moves[..found.size] {
     invariant @has_homes_of(was) and @entry_count() == was.entry_count()
@@ -370,13 +377,13 @@ fn CompactBuckets.put_by_chain(edit self, first: Home, second: Size, runner: u32
     }
 
     // The buckets hold everything but the entry that's being carried to one of its homes.
-    invariant if is_new {
+    invariant if is_home_of_new_tag {
       @is_valid()
         and @runner_of(carried_tag) is none
         and @is_ready_for(carried_tag, Home { bucket: found.bucket(step), key })
     }
 
-    invariant if is_new {
+    invariant if is_home_of_new_tag {
       every other: u64 {
         @runner_with(carried_tag, carried, other) == was.runner_with(tag, runner, other)
       }
@@ -387,7 +394,7 @@ fn CompactBuckets.put_by_chain(edit self, first: Home, second: Size, runner: u32
     (displaced, its_runner) = (one.key(place.slot), one.runner(place.slot))
     one.set(place.slot, key, carried)
     if not displaced.is_away() { one.mark(displaced) }
-    proof if is_new {
+    proof if is_home_of_new_tag {
       entry_is_displaced(before, self, place, carried_tag, key, carried)
       prove before.opposite(before.home_at(place)).bucket == found.bucket(step)
     }
@@ -398,7 +405,7 @@ fn CompactBuckets.put_by_chain(edit self, first: Home, second: Size, runner: u32
 
   spec before = self
   @list[found.end].push(key, carried)
-  proof if is_new {
+  proof if is_home_of_new_tag {
     tag_is_updated(before, self, carried_tag, Home { bucket: found.end, key }, carried)
   }
 
@@ -478,6 +485,10 @@ spec fn CompactBuckets.is_home(self, tag: u64, home: Home) -> Bool {
   opaque
 
   home == @first_home(tag) or home == @opposite(@first_home(tag))
+}
+
+spec fn CompactBuckets.is_first_home(self, home: Home) -> Bool {
+  home.bucket < @list.size and home == @first_home(@tag_at(home))
 }
 
 spec fn CompactBuckets.runner_at(self, home: Home) -> u32? {

@@ -136,21 +136,20 @@ pub fn WideBuckets.put(edit self, entry: Entry) -> Outcome {
     @is_valid() and @is_update_of(was, entry.tag, entry.runner)
   }
 
-  homes = @placement.homes(entry.tag)
-  if @find(entry.tag, homes) is some(place) {
+  if @find(entry.tag) is some(place) {
     @list[place.bucket].set(place.slot, entry)
     return :replaced
   }
 
   // Choosing the emptier home keeps the buckets level, so that few tags find both of theirs full.
-  (first, second) = homes
+  (first, second) = @placement.homes(entry.tag)
   emptier = if @list[first].size <= @list[second].size { first } else { second }
   if @list[emptier].has_room() {
     @list[emptier].push(entry)
     return :added
   }
 
-  if @put_by_chain(entry, homes) { :added } else { :no_room }
+  if @put_by_chain(entry, (first, second)) { :added } else { :no_room }
 }
 
 pub fn WideBuckets.put_at(edit self, place: Place, entry: Entry) -> Bool {
@@ -186,7 +185,7 @@ pub inline fn WideBuckets.remove(edit self, tag: u64) -> Removal? {
 
   claim if was.is_valid() { @is_valid() and @is_update_of(was, tag, none) }
 
-  place = try @find(tag, @placement.homes(tag))
+  place = try @find(tag)
   Removal { runner: @list[place.bucket].remove(place.slot).runner, place }
 }
 
@@ -239,12 +238,12 @@ pub WideBuckets is Searchable {
 }
 
 // Stores an entry whose homes are both full, by moving others aside. Returns false if it can't.
+// The caller has just worked out `homes`, and passes them to save hashing the tag again.
 pub fn WideBuckets.put_by_chain(edit self, entry: Entry, homes: (Size, Size)) -> Bool {
   spec was = old self
-  spec is_new =
-    was.is_valid() and was.runner_of(entry.tag) is none and homes == was.placement.homes(entry.tag)
+  spec is_new = was.is_valid() and was.runner_of(entry.tag) is none
 
-  require not @list[homes.0].has_room(), not @list[homes.1].has_room()
+  require homes == @placement.homes(entry.tag), @is_full(homes.0), @is_full(homes.1)
   claim never panics
   claim @entry_count() == was.entry_count() + Int(result)
   claim if not result { identical(self, was) }
@@ -293,26 +292,24 @@ pub fn WideBuckets.put_by_chain(edit self, entry: Entry, homes: (Size, Size)) ->
 fn WideBuckets.plain_get(self, tag: u64) -> u32? {
   claim if @is_valid() { result == @runner_of(tag) }
 
-  place = try @find(tag, @placement.homes(tag))
+  place = try @find(tag)
   @list[place.bucket].entry(place.slot).runner
 }
 
-inline fn WideBuckets.find(self, tag: u64, homes: (Size, Size)) -> Place? {
-  claim if homes == @placement.homes(tag) {
-    if result is some(place) {
-      one = @list[place.bucket]
-      @is_home(tag, place.bucket)
-        and place.slot < one.size
-        and one.tags[place.slot] == tag
-        and one.runner_of(tag) == one.runners[place.slot]
-    } else {
-      @runner_of(tag) is none
-    }
+inline fn WideBuckets.find(self, tag: u64) -> Place? {
+  claim if result is some(place) {
+    one = @list[place.bucket]
+    @is_home(tag, place.bucket)
+      and place.slot < one.size
+      and one.tags[place.slot] == tag
+      and one.runner_of(tag) == one.runners[place.slot]
+  } else {
+    @runner_of(tag) is none
   }
 
   // A tag is about as likely to be in one home as in the other, so the choice between them is
   // arithmetic, and not a branch.
-  (first, second) = homes
+  (first, second) = @placement.homes(tag)
   in_first = @list[first].matches(tag)
   in_either = in_first | @list[second].matches(tag)
   if in_either == 0 { return none }
