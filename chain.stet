@@ -68,8 +68,9 @@ internal fn find<B: Searchable>(buckets: B, homes: (Size, Size)) -> Chain? {
   search(buckets, homes, edit tree[..tree_size(buckets.slots_per_bucket())])
 }
 
-// How many nodes are in the tree's first `max_moves` levels.
-fn tree_size(slots: SlotsPerBucket) -> Size {
+// How many nodes are in the tree's first `max_moves` levels. If it weren't `inline`, a build would
+// run its loop to test the `require` lines below, and warn importers of that.
+inline fn tree_size(slots: SlotsPerBucket) -> Size {
   claim result <= max_nodes and (result == max_nodes) == (slots == max_slots)
 
   var nodes = 0
