@@ -149,13 +149,13 @@ If you build your program as a library for another language, its memory may come
 
 ## The demo and the benchmarks
 
-The demo identifies the reads of eight mats in a simulated marathon of 50,000 runners, stray tags included. bench/load.stet times a race day and three seasons' registers, and bench/main.stet also times a table that's filled until it refuses, one that's carried from a start list to a mat, and replacements.
+The demo identifies the reads of eight mats in a simulated marathon of 50,000 runners, stray tags included. bench/workloads.stet times a race day and three seasons' registers, and bench/each_call.stet also times a table that's filled until it refuses, one that's carried from a start list to a mat, and replacements.
 
     stet build demo/main.stet -o tmp/demo && tmp/demo
-    stet build bench/load.stet -o tmp/load && tmp/load
-    stet build bench/main.stet -o tmp/bench && tmp/bench
+    stet build bench/workloads.stet -o tmp/workloads && tmp/workloads
+    stet build bench/each_call.stet -o tmp/each_call && tmp/each_call
 
-These are means from bench/load.stet, on one core of a shared Xeon server, with each table nine-tenths full and one lookup in ten a stray. They include the caller's own work on each answer, and they vary with the server's load.
+These are means from bench/workloads.stet, on one core of a shared Xeon server, with each table nine-tenths full and one lookup in ten a stray. They include the caller's own work on each answer, and they vary with the server's load.
 
 | Table | Job | Each |
 |-|-|-|

@@ -1,7 +1,7 @@
 #!/bin/sh
-# Runs the demo and the benchmark as optimized programs. The benchmark checks the answers to over a
-# hundred million lookups and fills, saves, loads and lists a table with four million tags, which
-# should take seconds.
+# Runs the demo and both benchmarks as optimized programs. They check the answers to hundreds of
+# millions of lookups, and fill, save, load and list a table with four million tags, which should
+# take seconds.
 set -e
 
 stet build demo/main.stet -o tmp/demo
@@ -9,8 +9,8 @@ tmp/demo > tmp/demo.txt
 # Each of the eight mats saw all 50,000 runners, and made no mistake.
 test "$(awk '$3 == "50,000" && $5 == "0"' tmp/demo.txt | wc -l)" -eq 8
 
-stet build bench/main.stet -o tmp/bench
-timeout 60 tmp/bench
+stet build bench/each_call.stet -o tmp/each_call
+timeout 60 tmp/each_call
 
-stet build bench/load.stet -o tmp/load
-timeout 60 tmp/load
+stet build bench/workloads.stet -o tmp/workloads
+timeout 60 tmp/workloads

@@ -1,8 +1,10 @@
-// Times the table at full size, and checks its answers. It panics if one is wrong.
+// Times each of the table's calls by itself, at full size, and checks the answers. It panics if one
+// is wrong.
 
 import random
 import tagtable { Row, Runner, Tag, TagTable }
 import ../demo/race
+import ./stopwatch { report }
 
 const field_size = 50_000
 const large_size = 4_000_000
@@ -15,13 +17,6 @@ data Questions { tags: List<Tag>, answers: List<Runner?> }
 
 fn check(is_right: Bool, what: Str) {
   if not is_right { panic("wrong: {what}") }
-}
-
-fn report(name: Str, count: Int, start: MonotonicTime) {
-  seconds = (Clock.monotonic() - start).float_seconds()
-  total = "{count.with_commas().pad_start(10)} in {seconds.to_fixed(2)} s"
-  each_ns = (seconds * 1e9 / F64(count)).to_fixed(1)
-  Console.print("  {name.pad_end(24)} {total} {each_ns.pad_start(7)} ns each")
 }
 
 // Each round starts one question later, so that the compiler can't reuse the last round's work.

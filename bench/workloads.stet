@@ -4,6 +4,7 @@
 import random
 import tagtable { Runner, Tag, TagTable }
 import ../demo/race
+import ./stopwatch { Stopwatch }
 
 const field_size = 50_000
 const race_reads = 300_000_000
@@ -44,22 +45,6 @@ fn Reads.cut_into_packs(edit self, edit rng: random.Rng) {
     @pack_sizes.push(u8(size))
     left -= size
   }
-}
-
-type Stopwatch { name: Text, calls: Int = 0, spent: Duration = 0s }
-
-fn Stopwatch.time<E>(edit self, calls: Int, work: fn() fails E) {
-  start = Clock.monotonic()
-  work()
-  @spent += Clock.monotonic() - start
-  @calls += calls
-}
-
-fn Stopwatch.print(self) {
-  seconds = @spent.float_seconds()
-  total = "{@calls.with_commas().pad_start(11)} in {seconds.to_fixed(3)} s"
-  each_ns = (seconds * 1e9 / F64(@calls)).to_fixed(1)
-  Console.print("{@name.pad_end(20)} {total} {each_ns.pad_start(6)} ns each")
 }
 
 fn check(is_right: Bool, what: Str) {
