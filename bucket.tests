@@ -6,14 +6,14 @@ fn bucket_of(tags: [u64]) -> Bucket {
   bucket
 }
 
-fn list_bytes(count: Size) -> Int {
-  bytes.memory_size(List.filled(count, Bucket.new())) else panic("a bucket can be measured")
+pub fn list_bytes<T: Plain>(count: Size, item: T) -> Int {
+  bytes.memory_size(List.filled(count, item)) else panic("a bucket can be measured")
 }
 
 // `memory_size` includes what the allocator adds. Taking a difference leaves out its header, and
 // powers of two leave out its rounding.
 test "a bucket is the size of a cache line" {
-  expect list_bytes(2048) - list_bytes(1024) == 1024 * 64
+  expect list_bytes(2048, Bucket.new()) - list_bytes(1024, Bucket.new()) == 1024 * 64
 }
 
 test "a bucket has room for five entries" {

@@ -1,4 +1,4 @@
-import bytes
+import ./bucket { list_bytes }
 
 fn bucket_of(keys: [Key]) -> CompactBucket {
   var bucket = CompactBucket.new()
@@ -10,12 +10,8 @@ fn some_keys(count: Size) -> List<Key> {
   List.filled_by(count, at => Key { check: u32(10 + at), rest: u16(20 + at) })
 }
 
-fn list_bytes(count: Size) -> Int {
-  bytes.memory_size(List.filled(count, CompactBucket.new())) else panic("a bucket can be measured")
-}
-
 test "a compact bucket is the size of a cache line" {
-  expect list_bytes(2048) - list_bytes(1024) == 1024 * 64
+  expect list_bytes(2048, CompactBucket.new()) - list_bytes(1024, CompactBucket.new()) == 1024 * 64
 }
 
 test "a compact bucket has room for six entries" {

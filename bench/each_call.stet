@@ -3,6 +3,7 @@
 
 import random
 import tagtable { Row, Runner, Tag, TagTable }
+import ../checks/support { check }
 import ../demo/race
 import ./stopwatch { report }
 
@@ -14,10 +15,6 @@ const pack_size = 64
 
 // Tags to look up, and the right answer for each.
 data Questions { tags: List<Tag>, answers: List<Runner?> }
-
-fn check(is_right: Bool, what: Str) {
-  if not is_right { panic("wrong: {what}") }
-}
 
 // Each round starts one question later, so that the compiler can't reuse the last round's work.
 fn time_lookups(name: Str, tags: TagTable, questions: Questions) {

@@ -3,6 +3,7 @@
 
 import random
 import tagtable { Runner, Tag, TagTable }
+import ../checks/support { check }
 import ../demo/race
 import ./stopwatch { Stopwatch }
 
@@ -45,10 +46,6 @@ fn Reads.cut_into_packs(edit self, edit rng: random.Rng) {
     @pack_sizes.push(u8(size))
     left -= size
   }
-}
-
-fn check(is_right: Bool, what: Str) {
-  if not is_right { panic("wrong: {what}") }
 }
 
 fn look_up_singly(tags: TagTable, reads: Reads) {

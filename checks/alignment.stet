@@ -3,14 +3,15 @@
 
 import io
 import tagtable { Runner, Tag, TagTable }
+import ./support { large_capacity }
 
 const tag: Tag = 0xe280_1160_0001_86a0
 const first_runner: Runner = 0xa11c_0000
 
 fn main() {
   // An allocator treats sizes differently, so this has every small count of buckets.
-  capacities =
-    List.filled_by(300, at => 9 * at) + [4500, 50_000, 707_787, 707_788, 1_000_003, 4_000_000]
+  capacities = List.filled_by(300, at => 9 * at)
+    + [4500, 50_000, large_capacity - 1, large_capacity, 1_000_003, 4_000_000]
 
   var tables = List<TagTable>(), clutter = List<List<u8>>()
   for capacity in capacities {

@@ -2,13 +2,7 @@
 
 import random
 import tagtable { Full, Row, Runner, Tag, TagTable }
-
-// The least capacity whose buckets hold six tags each.
-const compact_capacity = 707_788
-
-fn check(is_right: Bool, what: Str) {
-  if not is_right { panic("wrong: {what}") }
-}
+import ./support { check, large_capacity }
 
 fn fill(capacity: Size, seed: u64, tag_of: fn(u64) -> Tag) {
   var tags = TagTable(capacity, seed)
@@ -177,11 +171,11 @@ fn main() {
   fill_with_patterns(450, rounds: 200, edit rng)
   fill_with_patterns(4500, rounds: 20, edit rng)
   fill_with_patterns(50_000, rounds: 2, edit rng)
-  fill_with_patterns(compact_capacity, rounds: 1, edit rng)
+  fill_with_patterns(large_capacity, rounds: 1, edit rng)
   fill_with_repeats(450, rounds: 20, edit rng)
   fill_with_repeats(4500, rounds: 4, edit rng)
   fill_with_repeats(50_000, rounds: 1, edit rng)
-  for capacity in [50_000, compact_capacity - 1, compact_capacity, 1_000_003] {
+  for capacity in [50_000, large_capacity - 1, large_capacity, 1_000_003] {
     compare_with_map(capacity, edit rng)
     keep_in_step(capacity)
     replace_in_step(capacity)

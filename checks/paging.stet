@@ -3,6 +3,7 @@
 
 import io
 import tagtable { Runner, Tag, TagTable }
+import ./support { large_capacity }
 
 const pack_size = 16
 
@@ -33,7 +34,7 @@ fn faults_in_calls(edit tags: TagTable) -> Int {
 fn main() -> u8 {
   // The tables are all kept, so that none gets memory that another has used.
   var tables = List<TagTable>(), status: u8 = 0
-  for capacity in [900, 50_000, 707_787, 707_788, 2_000_000] {
+  for capacity in [900, 50_000, large_capacity - 1, large_capacity, 2_000_000] {
     tables.push(TagTable(capacity))
     original = tables.size - 1
     for origin in Origin.all {

@@ -3,9 +3,10 @@
 
 import codec
 import tagtable { TagTable }
+import ./support { large_capacity }
 
 fn main() {
-  for capacity in [0, 10, 50_000, 707_787, 707_788] {
+  for capacity in [0, 10, 50_000, large_capacity - 1, large_capacity] {
     seed = u64(capacity) << 40
     var tags = TagTable(capacity, seed)
     for serial in 0..min(tags.slot_count() + 5, 50_000) {

@@ -1,10 +1,13 @@
 // Lets checks/watcher.c use a table, in memory that it watches.
 
 import tagtable { Runner, Tag, TagTable }
+import ./support { large_capacity }
 
 const max_pack_size = 16
 
 pub type Table { tags: TagTable }
+
+export fn least_large_capacity() -> u32 { large_capacity }
 
 export fn Table.new(capacity: u32) -> Table { Table { tags: TagTable(capacity) } }
 

@@ -86,5 +86,5 @@ int main(void) {
   sigaction(SIGSEGV, &on_fault, NULL);
 
   watch_lookups(50000);
-  watch_lookups(707788);
+  watch_lookups(watched_least_large_capacity());
 }

@@ -8,9 +8,10 @@ programs="example1 example2 one_tag desk any_bytes any_capacity every_call"
 project=tmp/importer
 rm -rf $project
 mkdir -p $project
-cp package.stet $project
+cp package.stet checks/support.stet $project
 for program in checks/no_panic/*.stet; do
-  sed 's|^import tagtable|import race/tagtable|' "$program" > "$project/${program##*/}"
+  sed 's|^import tagtable|import race/tagtable|; s|^import \.\./|import ./|' "$program" \
+    > "$project/${program##*/}"
 done
 
 awk -v project=$project '

@@ -3,6 +3,7 @@
 must not panic
 
 import tagtable { Row, Runner, TagTable }
+import ../support { large_capacity }
 
 fn describe(found: Runner?) -> Text {
   if found is some(runner) { "{runner}" } else { "none" }
@@ -15,7 +16,7 @@ fn main() {
   Console.print("replaced {tags.replace(20, 25)}")
   Console.print("removed {describe(tags.remove(10))}")
 
-  bytes = tags.rebuilt(707_788, seed: 5).save()
+  bytes = tags.rebuilt(large_capacity, seed: 5).save()
   loaded = TagTable.load(bytes)
   Console.print("found {describe(loaded.get(25))}")
 
