@@ -44,6 +44,8 @@ pub fn CompactBuckets.first_home(self, tag: u64) -> Home {
   claim result.bucket < @list.size
   claim not result.key.is_away()
 
+  // The rest holds the hash from bit 32 up, one place to the left, so the shift is by 31. `& ~1`
+  // clears the bit below those, which says that the entry is away. compact_bucket.stet shows a key.
   hash = @scrambler.hash(tag)
   key = Key { check: u32.wrap(hash), rest: u16.wrap(hash >> 31) & ~1 }
   Home { bucket: scaled(hash, @list.size), key }
@@ -67,6 +69,8 @@ pub fn CompactBuckets.tag_at(self, home: Home) -> u64 {
   require home.bucket < @list.size
 
   first = if home.key.is_away() { @opposite(home) } else { home }
+
+  // The key has the hash's low 47 bits, and just one of the first home's hashes ends in those.
   (lowest_hash, _) = u64(first.bucket).div_wide(0, u64(@list.size))
   low_bits = (u64(first.key.rest) << 31) | u64(first.key.check)
   @scrambler.tag(lowest_hash +% ((low_bits -% lowest_hash) & ((1 << key_bits) - 1)))

@@ -1,5 +1,21 @@
 // A bucket that holds six entries in one cache line, by storing 48 bits for each tag in place
 // of 64. compact.stet works out the rest from where the bucket is.
+//
+// These are its 64 bytes. The numbers are little-endian.
+//
+//   Bytes 0 to 23    six checks, of 32 bits each
+//   Bytes 24 to 47   six runners, of 32 bits each
+//   Bytes 48 to 59   six rests, of 16 bits each
+//   Bytes 60 to 63   the flags: bits 0 to 5 say which slots are used, bits 6 to 15 are always
+//                    clear, and bits 16 to 31 are the marks
+//
+// A slot's check and rest make up its key, whose bits come from the tag's hash.
+//
+//   Check, bits 0 to 31   bits 0 to 31 of the hash, of which 27 to 30 also choose the tag's mark
+//   Rest, bit 0           set if the entry is away from its first home
+//   Rest, bits 1 to 15    bits 32 to 46 of the hash
+//
+// The hash's bits 47 to 63 aren't stored, since they follow from the key and the tag's first home.
 
 part proofs/compact_bucket
 
@@ -8,7 +24,7 @@ pub const slots_per_bucket = 6
 pub type Slot = Int where 0 <= it < slots_per_bucket
 
 // A search compares the checks of all the slots at once, and only looks at the rest of a key whose
-// check matches. The lowest bit of the rest says that the entry is away from its first home.
+// check matches.
 pub data Key { check: u32, rest: u16 }
 
 pub inline fn Key.is_away(self) -> Bool { @rest & 1 == 1 }
@@ -24,7 +40,7 @@ const runners_at = 24
 const rests_at = 48
 const flags_at = 60
 
-// The flags have a bit for each slot that's used, and their upper half has the marks.
+// The flags of a full bucket that has no marks.
 const all_used: u32 = (1 << slots_per_bucket) - 1
 
 pub fn CompactBucket.new() -> CompactBucket {
@@ -46,6 +62,8 @@ pub inline fn CompactBucket.is_open(self) -> Bool {
     @has_room() and every key: Key { not @has_mark(key) }
   }
 
+  // One comparison tests both. Any mark makes the flags larger than `all_used`, and with no marks
+  // they're smaller just if a slot is free.
   @flags() < all_used
 }
 
@@ -78,6 +96,7 @@ pub inline fn CompactBucket.candidates(self, check: u32) -> u32 {
     }
   }
 
+  // A whole vector has eight lanes. The last two hold runners, and `all_used` masks them off.
   var found: u32 = 0
   for lane in 0..8 {
     found |= if @bytes.load_le32(checks_at + 4 * lane) == check { u32(1) << lane } else { 0 }
@@ -143,6 +162,8 @@ pub inline fn CompactBucket.push(edit self, key: Key, runner: u32) {
     }
   }
 
+  // The entry takes the lowest clear flag. Adding 1 carries into just that bit, and the `|` puts
+  // back the ones below it. The bucket has room, so the carry never gets past the slots' flags.
   flags = @flags()
   @set((~flags).trailing_zeros(), key, runner)
   @set_flags(flags | (flags + 1))
@@ -216,6 +237,9 @@ pub inline fn CompactBucket.is_marked(self, key: Key) -> Bool {
   @flags() & mark_of(key) != 0
 }
 
+// `>> 27` leaves the check's top five bits, a number from 0 to 31. `| 16` sets the highest of them,
+// so that the other four choose one of the flags from 16 to 31. Both of a tag's keys have the same
+// check, and so the same mark.
 inline fn mark_of(key: Key) -> u32 { u32(1) << Int((key.check >> 27) | 16) }
 
 inline fn CompactBucket.flags(self) -> u32 { @bytes.load_le32(flags_at) }
