@@ -1,4 +1,4 @@
-import ./checks/support { large_capacity }
+import ./checks/capacities { large_capacity }
 import ./tagtable {
   Full, Runner, Tag, TagTable, expect_same, expect_save, insert_in_both, numbered_rows,
   stashed_tags, tags_at,

@@ -1,4 +1,4 @@
-import ./checks/support { large_capacity }
+import ./checks/capacities { large_capacity }
 import ./tagtable {
   Full, Row, Runner, SpareInUse, Tag, TagTable, UnknownTag, expect_same, full_table, insert_in_both,
   large_tags_at, numbered_rows, pairs_of, remove_from_both, replace_in_both, rows_of, tags_at,

@@ -1,5 +1,5 @@
 import codec
-import ./checks/support { large_capacity }
+import ./checks/capacities { large_capacity }
 import ./snapshot { reseal }
 
 // Tables that load.

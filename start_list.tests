@@ -1,4 +1,4 @@
-import ./checks/support { large_capacity }
+import ./checks/capacities { large_capacity }
 import ./tagtable {
   Conflict, FewTags, Full, Row, SmallCapacity, Tag, TagTable, expect_save, numbered_rows, pairs_of,
   rows_of, stashed_tags,

@@ -1,4 +1,4 @@
-import ./checks/support { large_capacity }
+import ./checks/capacities { large_capacity }
 
 test "tags with the same homes fill those and the stash, and then one is refused" {
   var tags = TagTable(18), model = Map<Tag, Runner>()

@@ -1,7 +1,7 @@
 // The helpers that the table's tests share, and then the tests of its everyday calls. The others
 // are in stash.tests, start_list.tests, replace.tests, rebuild.tests and saving.tests.
 
-import ./checks/support { large_capacity }
+import ./checks/capacities { large_capacity }
 import ./compact { tag_between }
 
 // Tables, tags and rows to test with.

@@ -3,7 +3,7 @@
 
 import random
 import tagtable { Row, Runner, Tag, TagTable }
-import ../checks/support { check }
+import ../checks/check { check }
 import ../demo/race
 import ./stopwatch { report }
 

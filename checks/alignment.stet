@@ -3,7 +3,7 @@
 
 import io
 import tagtable { Runner, Tag, TagTable }
-import ./support { large_capacity }
+import ./capacities { large_capacity }
 
 const tag: Tag = 0xe280_1160_0001_86a0
 const first_runner: Runner = 0xa11c_0000

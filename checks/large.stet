@@ -2,7 +2,8 @@
 
 import random
 import tagtable { Full, Row, Runner, Tag, TagTable }
-import ./support { check, large_capacity }
+import ./capacities { large_capacity }
+import ./check { check }
 
 fn fill(capacity: Size, seed: u64, tag_of: fn(u64) -> Tag) {
   var tags = TagTable(capacity, seed)

@@ -3,7 +3,7 @@
 
 import io
 import tagtable { Runner, Tag, TagTable }
-import ./support { large_capacity }
+import ./capacities { large_capacity }
 
 const pack_size = 16
 

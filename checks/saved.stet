@@ -3,7 +3,7 @@
 
 import codec
 import tagtable { TagTable }
-import ./support { large_capacity }
+import ./capacities { large_capacity }
 
 fn main() {
   for capacity in [0, 10, 50_000, large_capacity - 1, large_capacity] {

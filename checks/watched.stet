@@ -1,7 +1,7 @@
 // Lets checks/watcher.c use a table, in memory that it watches.
 
 import tagtable { Runner, Tag, TagTable }
-import ./support { large_capacity }
+import ./capacities { large_capacity }
 
 const max_pack_size = 16
 

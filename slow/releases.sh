@@ -8,7 +8,7 @@ programs="example1 example2 one_tag desk any_bytes any_capacity every_call"
 project=tmp/importer
 rm -rf $project
 mkdir -p $project
-cp package.stet checks/support.stet $project
+cp package.stet checks/capacities.stet $project
 for program in checks/no_panic/*.stet; do
   sed 's|^import tagtable|import race/tagtable|; s|^import \.\./|import ./|' "$program" \
     > "$project/${program##*/}"
@@ -78,7 +78,8 @@ expect_refusal() {
   grep -q "^unchecked.stet.*error: .*$1" said.txt
 }
 
-sed '/if capacity < 0/d; s/, max_capacity//' any_capacity.stet | expect_refusal 'capacity <= 1 << 48'
+sed '/if capacity < 0/d; s/, max_capacity//' any_capacity.stet \
+  | expect_refusal 'capacity <= 1 << 48'
 sed 's/filled(pack.size/filled(3/' every_call.stet | expect_refusal 'get_pack'
 
 echo "All were released, and gave the right answers."

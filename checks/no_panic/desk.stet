@@ -3,7 +3,7 @@
 must not panic
 
 import tagtable { Row, Runner, TagTable }
-import ../support { large_capacity }
+import ../capacities { large_capacity }
 
 fn describe(found: Runner?) -> Text {
   if found is some(runner) { "{runner}" } else { "none" }
