@@ -5,7 +5,7 @@ import ./compact { CompactBuckets }
 import ./compact_bucket { used_slots_add_up }
 import ./placement { Placement }
 import ./scrambler { Scrambler }
-import ./sizes { SlotCount, unpadded_count_for, is_compact, max_extra_slots }
+import ./sizes { SlotCount, is_compact, max_extra_slots, unpadded_count_for }
 import ./types { Entry, Outcome, Place, Removal, max_slots }
 import ./wide { WideBuckets }
 

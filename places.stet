@@ -1,8 +1,8 @@
 // Reaches a table's entries by where they are.
 //
-// The stash counts as the bucket after the last, so that every entry has a Place. Only this file
-// tells the two apart by a Place. To the code that lists, rebuilds, saves or loads a table, the
-// stash is one more bucket.
+// The stash counts as the bucket after the last, so that every entry has a Place. Only the code
+// in this file has to tell it from the others. To the code that lists, rebuilds, saves or loads a
+// table, it's just one more bucket.
 
 part of tagtable
 
@@ -11,12 +11,8 @@ inline fn TagTable.stash_at(self) -> Size { @buckets.unpadded_count() }
 
 inline fn TagTable.count_with_stash(self) -> Size { @stash_at() + 1 }
 
-inline fn TagTable.has_place(self, place: Place) -> Bool {
-  place.bucket < @count_with_stash() and place.slot < max_slots
-}
-
 inline fn TagTable.entry_at(self, place: Place) -> Entry? {
-  require @has_place(place)
+  require place.bucket < @count_with_stash(), place.slot < max_slots
   claim @entries_before(place.next_slot()) == @entries_before(place) + Int(result is not none)
   claim if result is some(entry) {
     @place_of(entry.tag) == place and @get(entry.tag) == entry.runner
@@ -29,7 +25,7 @@ inline fn TagTable.entry_at(self, place: Place) -> Entry? {
 
 // Adds a tag in just this slot. Returns false if it's already present, or can't be stored there.
 fn TagTable.put_at(edit self, place: Place, entry: Entry) -> Bool {
-  require @has_place(place)
+  require place.bucket < @count_with_stash(), place.slot < max_slots
   claim result == (old self).can_put_at(place, entry.tag)
   claim if result { @is_addition_to(old self, place, entry) }
 

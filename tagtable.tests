@@ -50,7 +50,7 @@ pub fn large_tags_at(tags: TagTable, homes: (Size, Size), count: Size) -> List<T
 // Every entry in the table's memory, found without hashing.
 fn TagTable.stored(self) -> List<Entry> {
   var entries = List<Entry>()
-  for at in 0..@count_with_stash() {
+  for at in 0..=@buckets.unpadded_count() {
     for slot in 0..max_slots {
       if @entry_at(Place { bucket: at, slot }) is some(entry) { entries.push(entry) }
     }

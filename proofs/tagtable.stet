@@ -26,6 +26,10 @@ spec fn TagTable.is_stored_if_known(self, tag: Tag) -> Bool {
     or (@place_of(tag) is some(place) and @has_place(place) and @entry_at(place)?.tag == tag)
 }
 
+spec fn TagTable.has_place(self, place: Place) -> Bool {
+  place.bucket <= @stash_at() and place.slot < max_slots
+}
+
 // The bucket and the slot where a plain search for the tag ends.
 spec fn TagTable.place_of(self, tag: Tag) -> Place? {
   if @stash.find(tag) is some(slot) {
