@@ -68,15 +68,19 @@ internal fn find<B: Searchable>(buckets: B, homes: (Size, Size)) -> Chain? {
   search(buckets, homes, edit tree[..tree_size(buckets.slots_per_bucket())])
 }
 
-// How many nodes are in the tree's first `max_moves` levels. If it weren't `inline`, a build would
-// run its loop to test the `require` lines below, and warn importers of that.
-inline fn tree_size(slots: SlotsPerBucket) -> Size {
+// How many nodes are in the tree's first `max_moves` levels.
+fn tree_size(slots: SlotsPerBucket) -> Size {
   claim result <= max_nodes and (result == max_nodes) == (slots == max_slots)
 
+  tree_sizes[slots]
+}
+
+// These are worked out at build time, so that the `require` lines below run no loop.
+const tree_sizes: List<Size> = List.filled_by(max_slots + 1, slots => {
   var nodes = 0
   for _ in 0..max_moves { nodes = root_count + slots * nodes }
   nodes
-}
+})
 
 // Searches as far as the tree has room for. It's stored level by level, as a heap is, so a node
 // needs no link to its parent.
