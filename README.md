@@ -1,10 +1,18 @@
 # tagtable
 
-A cuckoo hash table for race timing, as a Stet package. It maps 64-bit tags to 32-bit runner numbers. A lookup reads at most two buckets of 64 bytes each and one stash of the same size, however full the table is, and it allocates nothing.
+This Stet package tells a race's timing system which runner is wearing a tag. When a pack of runners crosses a mat, every tag has to be identified promptly, so the slowest lookup is what matters. A lookup here reads at most two buckets of 64 bytes each and one small stash, however full the table is, and it allocates no memory.
 
-## Using it
+A tag is a 64-bit number and a runner is a 32-bit number. You can fill a table from a start list, replace a lost tag, and save the table as bytes for another machine to load. This page calls such a machine, at a mat, a box.
 
-Add this folder to your project with `stet add PATH race/tagtable`, and then:
+## Try it
+
+From the folder that holds this one, which these commands call tagtable, make a project and add the package to it. The first `stet add` on a machine takes a minute or two, since it proves that the package can't panic.
+
+    stet new timing tool empty
+    cd timing
+    stet add ../tagtable race/tagtable
+
+Put this in src/main.stet, and run it with `stet run`.
 
 ```stet
 import race/tagtable { Runner, TagTable }
@@ -28,7 +36,33 @@ fn main() {
 }
 ```
 
-This prints `check bib 102`, `runner 101`, `a stray` and `runner 102`.
+It prints:
+
+    check bib 102
+    runner 101
+    a stray
+    runner 102
+
+A stray is a tag that no runner has. To see a whole marathon of 50,000 runners cross eight mats, strays included, run `stet run demo/main.stet` in the package's own folder.
+
+## What's proved, and what's only tested
+
+`stet prove` proves these things for every seed, every tag and every order of calls:
+- Looking up a tag gives the runner that it was last assigned to. A stray or a removed tag gives none. No tag is stored twice.
+- A lookup's answer depends only on the tag's two buckets and the stash, and in a native build it allocates nothing.
+- An insertion or a replacement that's refused leaves the table exactly as it was.
+- A saved table loads with the same answers. A save that's cut short, lengthened or changed in one byte is refused.
+- No call panics, under the two conditions in "If your program forbids panics", unless memory runs out.
+
+These things are only tested:
+- A table has room for as many tags as its capacity. Room is proved for just fifteen.
+- A loaded table goes on to refuse the same tags as the original, and saves to the same bytes.
+- Each bucket fills one cache line, and the machine code reads no third bucket.
+- The calls are fast.
+
+The last two sections of this page give both lists in full.
+
+## The calls
 
 | Call | What it does |
 |-|-|
@@ -45,25 +79,9 @@ This prints `check bib 102`, `runner 101`, `a stray` and `runner 102`.
 | `TagTable.load(bytes)` | Returns the table that was saved, or fails with a `LoadError`. |
 | `size`, `slot_count()` | How many tags it holds, and how many slots it has for them. |
 
-A large table first refuses a tag at about 99% full. A refusal below `capacity` is possible but rare: in twenty million trial fills at ten sizes it happened five times, all in tables for fewer than 70 tags. After one, call `rebuilt` with another seed or a larger capacity.
+A large table first refuses a tag when it's about 99% full. A refusal below `capacity` is possible but rare. In twenty million trial fills at ten sizes it happened five times, all in tables for fewer than 70 tags. After a refusal, call `rebuilt` with another seed or a larger capacity.
 
-## If entrants supply their own tags
-
-Someone who knows the seed, as anyone may know the default one, can choose tags that even a nearly empty table refuses. Sixteen are enough in a table for 50,000. They can't cause a wrong answer or a longer lookup.
-
-**Where entrants supply their own tags, draw the seed at random and keep it from them, along with any save, which holds it.** For example, write `TagTable(50_000, seed: Random.bytes(8).load_le64(0))`, and do the same for `from_start_list` and `rebuilt`.
-
-That makes such refusals unlikely, but it's no guarantee, since the hash isn't cryptographic.
-
-## If your program forbids panics
-
-A program that says `must not panic` can make every call, and be released. It has to show two things, by testing them first if they depend on its input:
-- A capacity is from 0 to `max_capacity`, which is 2^48.
-- `get_pack` has just as many places for runners as it has tags.
-
-checks/no_panic/ has some such programs. The first `stet add` of this package on a machine takes a minute or two, since it proves again the claims that rule out the package's panics. So may the first release of such a program.
-
-## Replacing a lost tag
+### Replacing a lost tag
 
 `replace` leaves just the table that `remove(lost)` and then `insert(spare, runner)` would, so it saves to the same bytes, and a box that makes those two calls stays in step. The runner's other tags stay. The lost tag is then a stray, and may be handed out again.
 
@@ -77,7 +95,7 @@ A refusal changes nothing, and is the first of these that applies:
 
 Send a box that makes the two calls only the replacements that succeeded. It would take a spare that's in use from its runner, and after a `Full` it would leave the runner with neither tag.
 
-## From the start list to a mat
+### From the start list to a mat
 
 ```stet
 import race/tagtable { Row, TagTable }
@@ -105,7 +123,63 @@ A `LoadError` is the first of these that applies:
 | `:unknown_version(number)` | All four bytes of the version are there, and it isn't 1. |
 | `:damaged` | Anything else is wrong. |
 
-### The saved layout
+## If entrants supply their own tags
+
+Someone who knows the seed, as anyone may know the default one, can choose tags that even a nearly empty table refuses. Sixteen are enough in a table for 50,000. They can't cause a wrong answer or a longer lookup.
+
+**Where entrants supply their own tags, draw the seed at random and keep it from them, along with any save, which holds it.** For example, write `TagTable(50_000, seed: Random.bytes(8).load_le64(0))`, and do the same for `from_start_list` and `rebuilt`.
+
+That makes such refusals unlikely, but it's no guarantee, since the hash isn't cryptographic.
+
+## If your program forbids panics
+
+A program that says `must not panic` can make every call, and be released. It has to show two things, by testing them first if they depend on its input:
+- A capacity is from 0 to `max_capacity`, which is 2^48.
+- `get_pack` has just as many places for runners as it has tags.
+
+checks/no_panic/ has some such programs. Like the first `stet add`, the first release of one may take a minute or two.
+
+## Speed
+
+The times in this table are for a native build. They are means from bench/workloads.stet, on one core of a shared Xeon server, with each table nine-tenths full and one lookup in ten a stray. They include the caller's own work on each answer, and they vary with the server's load.
+
+| Table | Job | Each |
+|-|-|-|
+| 50,000 tags, in 0.7 MB | A mat read, by `get` | 8 to 10 ns |
+| | The same, by `get_pack` in packs of 1 to 100 | 6 to 8 ns |
+| 4 million tags, in 47 MB | An insertion, while it's filled | 40 to 60 ns |
+| | A random lookup, by `get` | 28 to 38 ns |
+| | The same, by `get_pack` | 14 to 19 ns |
+| | A removal, a new tag in its place or a change of runner | 60 to 90 ns |
+
+With four million tags, `from_start_list`, `list`, `save` and `load` each take half a second or less. In a table of either size, `replace` takes as long as a `get`, a `remove` and an `insert` together.
+
+WebAssembly is several times faster than JavaScript, so choose it if you can. Twenty million lookups took 0.25 s natively, 0.6 s as WebAssembly and 4.5 s as JavaScript, with start-up.
+
+There are two benchmarks. The first times a race day and three seasons' registers. The second times each call by itself, including those that fill a table until it refuses.
+
+    stet build bench/workloads.stet -o tmp/workloads && tmp/workloads
+    stet build bench/each_call.stet -o tmp/each_call && tmp/each_call
+
+## How it works
+
+This is a cuckoo hash table. Each tag has two buckets, its homes. If both are full, a breadth-first search looks for a chain of up to four entries to move to their other homes (chain.stet), and nothing moves until it has found one. Failing that, the tag goes in a stash of five. If that's full too, a stashed tag that now fits in its own homes gives up its place.
+
+A table's capacity decides which of two kinds of bucket it has (buckets.stet).
+
+| | Under 707,788 tags | From 707,788 tags |
+|-|-|-|
+| The code | wide.stet, bucket.stet, placement.stet | compact.stet, compact_bucket.stet |
+| What takes the time | Instructions, since the table is in the cache | Waiting for memory |
+| A bucket holds | Five whole tags and their runners | Six runners, and 47 bits of each tag's hash. The other bits follow from the bucket's number, and the hash can be undone (scrambler.stet) |
+| A new tag goes in | The emptier home | Its first home, if that has room |
+| A lookup reads | Both homes, without a branch | The first home, and the second only if a mark in the first says that the tag may be there |
+
+Stet has no way to ask for an alignment. On x86-64 Linux, its allocator has started every list of more than twenty buckets that was tried on a cache line, but not every shorter one. So even a tiny table has a list of 32, which takes 2 KB. The stash is part of the table's own record, and may lie across two lines.
+
+If you build your program as a library for another language, its memory may come from the host instead. A C library's comes from malloc, which usually starts the list partway into a line. The answers are the same, but each bucket then lies across two lines. To avoid that, give the library's `use_allocator` functions that align to 64 bytes, as checks/watcher.c does.
+
+## The saved layout
 
 Numbers are unsigned and little-endian, with no padding between them. A save of N tags in B buckets has exactly 41 + 12N + B bytes.
 
@@ -129,46 +203,7 @@ Numbers are unsigned and little-endian, with no padding between them. A save of 
 
 `load` checks all of that. Another program needn't know a tag's homes to read every tag and runner, as test/layout.py does. To write a save it would, and scrambler.stet, placement.stet and compact.stet define them.
 
-## How it works
-
-Each tag has two buckets, its homes. If both are full, a breadth-first search looks for a chain of up to four entries to move to their other homes (chain.stet), and nothing moves until it has found one. Failing that, the tag goes in a stash of five. If that's full too, a stashed tag that now fits in its own homes gives up its place.
-
-A table's capacity decides which of two kinds of bucket it has (buckets.stet).
-
-| | Under 707,788 tags | From 707,788 tags |
-|-|-|-|
-| The code | wide.stet, bucket.stet, placement.stet | compact.stet, compact_bucket.stet |
-| What takes the time | Instructions, since the table is in the cache | Waiting for memory |
-| A bucket holds | Five whole tags and their runners | Six runners, and 47 bits of each tag's hash. The other bits follow from the bucket's number, and the hash can be undone (scrambler.stet) |
-| A new tag goes in | The emptier home | Its first home, if that has room |
-| A lookup reads | Both homes, without a branch | The first home, and the second only if a mark in the first says that the tag may be there |
-
-Stet has no way to ask for an alignment. On x86-64 Linux, its allocator has started every list of more than twenty buckets that was tried on a cache line, but not every shorter one. So even a tiny table has a list of 32, which takes 2 KB. The stash is part of the table's own record, and may lie across two lines.
-
-If you build your program as a library for another language, its memory may come from the host instead. A C library's comes from malloc, which usually starts the list partway into a line. The answers are the same, but each bucket then lies across two lines. To avoid that, give the library's `use_allocator` functions that align to 64 bytes, as checks/watcher.c does.
-
-## The demo and the benchmarks
-
-The demo identifies the reads of eight mats in a simulated marathon of 50,000 runners, stray tags included. bench/workloads.stet times a race day and three seasons' registers, and bench/each_call.stet also times a table that's filled until it refuses, one that's carried from a start list to a mat, and replacements.
-
-    stet build demo/main.stet -o tmp/demo && tmp/demo
-    stet build bench/workloads.stet -o tmp/workloads && tmp/workloads
-    stet build bench/each_call.stet -o tmp/each_call && tmp/each_call
-
-These are means from bench/workloads.stet, on one core of a shared Xeon server, with each table nine-tenths full and one lookup in ten a stray. They include the caller's own work on each answer, and they vary with the server's load.
-
-| Table | Job | Each |
-|-|-|-|
-| 50,000 tags, in 0.7 MB | A mat read, by `get` | 8 to 10 ns |
-| | The same, by `get_pack` in packs of 1 to 100 | 6 to 8 ns |
-| 4 million tags, in 47 MB | An insertion, while it's filled | 40 to 60 ns |
-| | A random lookup, by `get` | 28 to 38 ns |
-| | The same, by `get_pack` | 14 to 19 ns |
-| | A removal, a new tag in its place or a change of runner | 60 to 90 ns |
-
-With four million tags, `from_start_list`, `list`, `save` and `load` each take half a second or less. In a table of either size, `replace` takes as long as a `get`, a `remove` and an `insert` together.
-
-## What's proved, and what's tested
+## Everything that's proved
 
 The rules below are proved for both kinds of table, and for any seed, tags and order of calls. They also hold for a table that was made from a start list, or loaded from whatever bytes.
 
@@ -201,19 +236,20 @@ Crashes and memory:
 - `get`, `get_pack`, `insert`, `remove` and `replace` never allocate in a native build.
 - Those five always end, and so do `rebuilt`, `from_start_list`, `list`, `save` and `load`.
 
-The main claims are in tagtable.stet, proofs/tagtable.stet and proofs/loading.stet. `stet prove --list-claims` lists them, along with those on the hash and the marks that they rest on. A build keeps some tests of indexes and counts, though they're proved never to fail.
+The main claims are in tagtable.stet, proofs/tagtable.stet and proofs/loading.stet, and proofs/start_list.stet defines the terms of those about start lists. `stet prove --list-claims` lists them, along with those on the hash and the marks that they rest on. A build keeps some tests of indexes and counts, though they're proved never to fail.
 
-Only tested:
-- That there's room for more than fifteen tags. The proofs show that any chain of moves that's found is safe, but not that the search finds one. Tests compare the search with a plain one, and cover a stashed tag going home, and filling tables to nine-tenths with many patterns of serial numbers (test/large.sh).
-- That the same seed and calls give the same table and the same saved bytes, and that a start list gives the very table, or the very `Full`, that inserting its rows would.
-- That a box with a loaded table stays in step with the original: it saves to the same bytes, and refuses just the same tags, as both get later changes and replacements (test/large.sh).
-- That `load` refuses bytes that have a right checksum but list a tag twice, put one outside its homes or have the wrong masks, as another program might write them. The proofs show that whatever loads is a sound table, but not that it has every tag in such bytes.
-- That a separate program which says `must not panic` is released, whichever calls it makes, and that it gets no warning about this package, with that line or without it. slow/releases.sh tries seven programs. It takes a few minutes, so it's run by hand.
-- That a save takes at most 13 bytes a tag, plus one for every four slots, plus 100, and that a few bytes which claim a huge table are refused before its memory is taken.
-- That the layout is as this page says (test/layout.py), and that version 1's saves still load. tagtable.tests keeps a sample of each kind of table.
-- That a bucket takes 64 bytes, and starts on a cache line. test/alignment.py looks at 1,530 tables in a running program, including copied, rebuilt and loaded ones. It needs Python, and only runs on Linux.
-- That a lookup doesn't load a third bucket and then ignore it. test/two_buckets.sh watches which pages each lookup reads, so it can't see a prefetch. It needs a C compiler, and only runs on Linux.
-- That no lookup, insertion, removal or replacement waits for the system to supply a page of the table (test/paging.sh, on Linux).
-- That tens of millions of lookups, a few million insertions or replacements, or listing, saving and loading four million tags, take under a minute (test/full_size.sh).
+## Everything that's only tested
 
-The tests also compare the table with a Map, on generated steps, on hand-made collisions and at full size.
+`stet test --thorough --scripts` runs the tests, which compare the table with a Map, on generated steps, on hand-made collisions and at full size. They also check these things, which no proof covers:
+- There's room for more than fifteen tags. The proofs show that any chain of moves that's found is safe, but not that the search finds one. Tests compare the search with a plain one, send a stashed tag home, and fill tables to nine-tenths with many patterns of serial numbers (test/large.sh).
+- The same seed and calls give the same table and the same saved bytes. A start list gives the very table, or the very `Full`, that inserting its rows would.
+- A box with a loaded table stays in step with the original. It saves to the same bytes, and refuses just the same tags, as both get later changes and replacements (test/large.sh).
+- `load` refuses bytes that have a right checksum but list a tag twice, put one outside its homes or have the wrong masks, as another program might write them. The proofs show that whatever loads is a sound table, but not that it has every tag in such bytes.
+- A save takes at most 13 bytes a tag, plus one for every four slots, plus 100. A few bytes that claim a huge table are refused before its memory is taken.
+- The layout is as this page says (test/layout.py), and version 1's saves still load. saving.tests keeps a sample of each kind of table.
+- A bucket takes 64 bytes, and starts on a cache line. test/alignment.py looks at 1,530 tables in a running program, including copied, rebuilt and loaded ones. It needs Python, and only runs on Linux.
+- A lookup doesn't load a third bucket and then ignore it. test/two_buckets.sh watches which pages each lookup reads, so it can't see a prefetch. It needs a C compiler, and only runs on Linux.
+- No lookup, insertion, removal or replacement waits for the system to supply a page of the table (test/paging.sh, on Linux).
+- Tens of millions of lookups, a few million insertions or replacements, or listing, saving and loading four million tags, take under a minute (test/full_size.sh).
+
+One test takes a few minutes, so it's run by hand. slow/releases.sh tries seven separate programs that say `must not panic`, which between them make every call. It checks that each is released, and gets no warning about this package, with that line or without it.
