@@ -111,8 +111,6 @@ proof fn entry_has_its_rank(tags: TagTable, place: Place, entry: Entry) {
       if place.is_before(other) { counts_rise(tags, place.next_slot(), other) }
     }
   }
-
-  counts_rise(tags, place.next_slot(), Place.start_of(tags.count_with_stash()))
 }
 
 proof fn every_tag_has_a_rank(tags: TagTable) {
@@ -123,7 +121,6 @@ proof fn every_tag_has_a_rank(tags: TagTable) {
     known_tag_is_stored(tags, tag)
     if tags.place_of(tag) is some(place) and tags.has_place(place) {
       counts_rise(tags, Place.start_of(0), place)
-      counts_rise(tags, place.next_slot(), Place.start_of(tags.count_with_stash()))
     }
   }
 }
