@@ -207,8 +207,8 @@ pub inline fn CompactBuckets.put(edit self, entry: Entry) -> Outcome {
 // This and `put_by_chain` are given a tag as its first home, which saves hashing it again.
 //
 // Not every Home is some tag's first, so their claims have `is_first_home` as a condition. It isn't
-// a `require`, since a build would test that by undoing the hash on every call. Nor can it be a
-// `proved require`, which would stop the release of an importer that says `must not panic`.
+// a `require`, since a build would test that by undoing the hash on every call. Nor can it be
+// marked `proved`, which would stop the release of an importer that says `must not panic`.
 fn CompactBuckets.put_anywhere(edit self, first: Home, runner: u32) -> Outcome {
   spec was = old self
   spec tag = was.tag_at(first)
